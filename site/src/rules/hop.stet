@@ -1,0 +1,103 @@
+// The geometry of one hop, and the proof that every hop shrinks distances.
+import ./spot { Pin, Spot }
+
+pub type Way = F64 where 0.1 <= it <= 0.9
+
+// How much of the way to its pin a hop carries the flea. The three surds are the ones that the
+// dragon, Koch's snowflake and the pentagon need.
+pub table Stride | label: Str | way: Way {
+  tenth          | "1/10"     | 0.1
+  sixth          | "1/6"      | 1.0 / 6.0
+  fifth          | "1/5"      | 0.2
+  quarter        | "1/4"      | 0.25
+  root_two       | "1−1/√2"   | 0.2928932188134524
+  third          | "1/3"      | 1.0 / 3.0
+  two_fifths     | "2/5"      | 0.4
+  root_three     | "1−1/√3"   | 0.4226497308103742
+  half           | "1/2"      | 0.5
+  three_fifths   | "3/5"      | 0.6
+  golden         | "1/φ"      | 0.6180339887498949
+  two_thirds     | "2/3"      | 2.0 / 3.0
+  three_quarters | "3/4"      | 0.75
+  four_fifths    | "4/5"      | 0.8
+  nine_tenths    | "9/10"     | 0.9
+}
+
+// What a distance is multiplied by.
+pub fn Stride.scale(self) -> F64 { 1.0 - @way }
+
+// Degrees round the pin, clockwise.
+pub type Turn = Int where -180 <= it <= 180
+
+// The prover can't see inside sin and cos. So each whole degree is worked out when the page is
+// built, and is checked then not to stretch anything.
+data Heading { cos: F64, sin: F64 }
+  where cos.abs() <= 1.0 and sin.abs() <= 1.0 and cos * cos + sin * sin <= 1.000001
+
+const headings: List<Heading> = List.filled_by(360, degrees => {
+  angle = F64(degrees).to_radians()
+  Heading { cos: angle.cos(), sin: angle.sin() }
+})
+
+// A hop multiplies the flea's offset from the pin by the complex number `real + imaginary·i`.
+pub type Hop { pub readonly pin: Spot, pub readonly real: F64, pub readonly imaginary: F64 }
+  claim 0.0 <= @pin.x <= 1000.0 and 0.0 <= @pin.y <= 1000.0
+  claim @real.abs() <= 1.0 and @imaginary.abs() <= 1.0
+  claim @real * @real + @imaginary * @imaginary <= 0.811
+
+pub fn Hop.new(pin: Pin, stride: Stride, turn: Turn) -> Hop {
+  heading = headings[turn.floor_mod(360)]
+  scale = stride.scale()
+  (real, imaginary) = (scale * heading.cos, scale * heading.sin)
+  prove 0.09 <= scale <= 0.9001
+  spec length = heading.cos * heading.cos + heading.sin * heading.sin
+  prove (real * real + imaginary * imaginary - scale * scale * length).abs() <= 1e-9
+  prove scale * scale * length <= 0.8105
+  Hop { pin: pin.spot(), real, imaginary }
+}
+
+// Where this hop takes a flea that stands at `from`.
+pub fn Hop.carry(self, from: Spot) -> Spot {
+  (dx, dy) = (from.x - @pin.x, from.y - @pin.y)
+  Spot { x: @pin.x + (@real * dx - @imaginary * dy), y: @pin.y + (@imaginary * dx + @real * dy) }
+}
+
+// Whether a spot is within fifty sheets of the origin. The flea never gets further than that.
+pub fn is_in_range(spot: Spot) -> Bool {
+  spot.x.abs() <= 5e4 and spot.y.abs() <= 5e4 and spot.x * spot.x + spot.y * spot.y <= 2.5e9
+}
+
+// Two fleas that make the same hop land at most 0.906 times as far apart as they were, since that's
+// the root of 0.82. The 0.01 is for rounding, and is the square of a ten-thousandth of the sheet.
+pub proof fn shrinks_distances(hop: Hop, a: Spot, b: Spot) {
+  require is_in_range(a), is_in_range(b)
+  claim hop.carry(a).squared_distance(hop.carry(b)) <= 0.82 * a.squared_distance(b) + 0.01
+
+  factor = hop.real * hop.real + hop.imaginary * hop.imaginary
+  apart = a.squared_distance(b)
+  prove (hop.carry(a).squared_distance(hop.carry(b)) - factor * apart).abs() <= 1e-3
+  prove apart >= 0.0
+  prove factor * apart <= 0.815 * apart + 1e-3
+}
+
+// No hop can throw the flea out of range, so the rule above holds wherever it goes.
+pub proof fn stays_in_range(hop: Hop, from: Spot) {
+  require is_in_range(from)
+  claim is_in_range(hop.carry(from))
+
+  to = hop.carry(from)
+  factor = hop.real * hop.real + hop.imaginary * hop.imaginary
+  before = from.squared_distance(hop.pin)
+  after = to.squared_distance(hop.pin)
+  cross = from.x * hop.pin.x + from.y * hop.pin.y
+  pin_squared = hop.pin.x * hop.pin.x + hop.pin.y * hop.pin.y
+  prove (before - (from.x * from.x + from.y * from.y - 2.0 * cross + pin_squared)).abs() <= 1e-3
+  prove 0.0 <= before <= 2.71e9
+  prove (after - factor * before).abs() <= 1e-3
+  prove after <= 2.2e9
+  prove (to.x - hop.pin.x).abs() <= 47000.0
+  prove (to.y - hop.pin.y).abs() <= 47000.0
+  offset = (to.x - hop.pin.x) * hop.pin.x + (to.y - hop.pin.y) * hop.pin.y
+  prove offset <= 9.5e7
+  prove (to.x * to.x + to.y * to.y - (after + 2.0 * offset + pin_squared)).abs() <= 1e-2
+}
