@@ -1,0 +1,105 @@
+// The hop cards, and which of them may follow which.
+import ./hop { Hop, Stride, Turn }
+import ./spot { Pin }
+
+// A card keeps its letter and its ink when others come and go. Red is left for stray footprints.
+pub table Letter | label: Str | ink: Literal {
+  a              | "A"        | "#24499b"
+  b              | "B"        | "#1d7a4d"
+  c              | "C"        | "#a86400"
+  d              | "D"        | "#7a3d9c"
+  e              | "E"        | "#0b7d91"
+  f              | "F"        | "#66701a"
+  g              | "G"        | "#4a4038"
+}
+
+pub const most_cards = 7
+
+// `bans` has the cards that may not come straight after this one.
+pub data Card {
+  key letter: Letter,
+  pin: Pin,
+  stride: Stride = :half,
+  turn: Turn = 0,
+  bans: List<Letter> = [],
+}
+
+pub fn Card.hop(self) -> Hop { Hop(@pin, @stride, @turn) }
+
+pub fn Card.allows(self, next: Letter) -> Bool { not @bans.has(next) }
+
+pub fn Card.set_allowed(edit self, next: Letter, is_allowed: Bool) {
+  @bans =
+    Letter.all.filter(letter => if letter == next { not is_allowed } else { @bans.has(letter) })
+}
+
+// The cards are in alphabetical order, so no two share a letter.
+pub type Deck { pub readonly cards: List<Card> }
+  claim 1 <= @cards.size <= most_cards
+  claim is_alphabetical(@cards)
+
+fn is_alphabetical(cards: [Card]) -> Bool {
+  claim result == (every later in 0..cards.size {
+    every earlier in 0..later { Int(cards[earlier].letter) < Int(cards[later].letter) }
+  })
+
+  for later in 1..cards.size {
+    for earlier in 0..later {
+      if Int(cards[earlier].letter) >= Int(cards[later].letter) { return false }
+    }
+  }
+
+  true
+}
+
+// Returns none if there are no cards, or their letters are repeated or out of order.
+pub fn Deck.of(take cards: List<Card>) -> Deck? {
+  if not (1 <= cards.size <= most_cards and is_alphabetical(cards)) { return none }
+  Deck { cards }
+}
+
+pub fn Deck.card(self, letter: Letter) -> Card? {
+  @cards.first_where(card => card.letter == letter)
+}
+
+pub fn Deck.letters(self) -> List<Letter> { @cards.map(card => card.letter) }
+
+// The cards after which the flea would have nothing to choose.
+pub fn Deck.dead_ends(self) -> List<Card> {
+  claim every card in @cards {
+    result.has(card) == (every next in @cards { card.bans.has(next.letter) })
+  }
+
+  claim every card in result { @cards.has(card) }
+
+  @cards.filter(card => not @cards.any(next => card.allows(next.letter)))
+}
+
+// Replaces the card that has the same letter, if there is one.
+pub fn Deck.put(edit self, take card: Card) {
+  at = @cards.find_where(other => other.letter == card.letter) else return
+  @cards[at] = card
+}
+
+// Gives every card the stride and the turn of `model`.
+pub fn Deck.copy_hop(edit self, model: Card) {
+  @cards = @cards.map(card => Card { ..card, stride: model.stride, turn: model.turn })
+}
+
+// Adds a card that hops like `model` toward another pin. Returns its letter, or none if the deck is
+// full.
+pub fn Deck.add(edit self, model: Card, pin: Pin) -> Letter? {
+  letter = try Letter.all.first_where(letter => @card(letter) is none)
+  var cards = @cards + [Card { letter, pin, stride: model.stride, turn: model.turn }]
+  cards.sort_by(card => Int(card.letter))
+  self = try Deck.of(cards)
+  letter
+}
+
+// Removes a card unless it's the only one. Bans on it go too, so that a later card with the same
+// letter starts out allowed.
+pub fn Deck.remove(edit self, letter: Letter) {
+  var cards = @cards.filter(card => card.letter != letter)
+  for edit card in cards { card.set_allowed(letter, true) }
+  self = Deck.of(cards) else return
+}

@@ -1,0 +1,75 @@
+const middle = Pin { x: 500, y: 500 }
+
+// A deck of cards A, B, C and so on, each with the given bans.
+pub fn deck_with(bans: [List<Letter>]) -> Deck {
+  var cards = List<Card>()
+  for i, banned in bans {
+    cards.push(Card {
+      letter: Letter.all[i],
+      pin: Pin { x: 100 * i, y: 900 - 20 * i * i },
+      bans: banned,
+    })
+  }
+
+  Deck.of(cards) else panic("a deck has one to seven cards")
+}
+
+fn dead_letters(deck: Deck) -> List<Letter> { deck.dead_ends().map(card => card.letter) }
+
+test "a card is a dead end only if it bans every card, itself included" {
+  expect dead_letters(deck_with([[:a, :b], [:a]])) == [:a]
+  expect dead_letters(deck_with([[:b], [:a]])) == []
+  expect dead_letters(deck_with([[:a]])) == [:a]
+}
+
+test "removing a card's only successor makes it a dead end" {
+  var deck = deck_with([[:a, :b], [], []])
+  expect dead_letters(deck) == []
+  deck.remove(:c)
+  expect dead_letters(deck) == [:a]
+}
+
+test "a new card takes the first free letter, and no bans are left on it" {
+  var deck = deck_with([[:b, :c], [:a], []])
+  deck.remove(:b)
+  expect deck.letters() == [:a, :c]
+
+  model = Card { letter: :a, pin: Pin { x: 0, y: 0 }, stride: :third, turn: 45, bans: [:c] }
+  expect deck.add(model, middle) == some(:b)
+  expect deck.cards.map(card => card.bans) == [[:c], [], []]
+  expect deck.cards[1] == Card { letter: :b, pin: middle, stride: :third, turn: 45 }
+}
+
+test "a deck keeps from one to seven cards" {
+  var deck = deck_with([[]])
+  deck.remove(:a)
+  expect deck.letters() == [:a]
+
+  model = copy deck.cards[0]
+  for _ in 0..6 { expect deck.add(model, middle) is not none }
+  expect deck.add(model, middle) is none
+  expect deck.letters() == Letter.all
+}
+
+test "cards with a repeated letter aren't a deck" {
+  card = Card { letter: :a, pin: middle }
+  expect Deck.of([card, card]) is none
+  expect Deck.of([]) is none
+}
+
+test "copying a hop leaves the pins and the bans alone" {
+  var deck = deck_with([[:b], []])
+  deck.copy_hop(Card { letter: :b, pin: middle, stride: :golden, turn: -90, bans: [:a] })
+  expect deck.cards == [
+    Card { letter: :a, pin: Pin { x: 0, y: 900 }, stride: :golden, turn: -90, bans: [:b] },
+    Card { letter: :b, pin: Pin { x: 100, y: 880 }, stride: :golden, turn: -90 },
+  ]
+}
+
+test "a ban changes only the card that it names" (before: Card, next: Letter, is_allowed: Bool) {
+  var card = copy before
+  card.set_allowed(next, is_allowed)
+  for letter in Letter.all {
+    expect card.allows(letter) == (if letter == next { is_allowed } else { before.allows(letter) })
+  }
+}
