@@ -1,0 +1,108 @@
+// One outing of the flea: the cards that it chose, and where each one put it.
+import random { Rng }
+import ./deck { Card, Deck, Letter }
+import ./hop { is_in_range }
+import ./spot { Spot }
+
+// The flea starts below the middle, clear of the pins that most pictures have there.
+pub const start = Spot { x: 440.0, y: 620.0 }
+
+// `card` is the position in the deck of the card that made this footprint.
+pub data Footprint { spot: Spot, card: Size }
+
+// The flea has always chosen its `next` card already, so that it can be drawn in the air.
+pub type Run {
+  pub readonly cards: List<Card>,
+  pub readonly footprints: List<Footprint>,
+  pub readonly counts: List<Int>,
+  pub readonly next: Size,
+  rng: Rng,
+}
+  // The flea can never be stuck.
+  claim every card in @cards { has_choice(@cards, card.bans) }
+  // No card ever comes straight after one that bans it.
+  claim @next < @cards.size and (every print in @footprints { print.card < @cards.size })
+  claim every i in 1..@footprints.size {
+    not @cards[@footprints[i - 1].card].bans.has(@cards[@footprints[i].card].letter)
+  }
+  claim if @footprints.last() is some(last) { not @cards[last.card].bans.has(@cards[@next].letter) }
+  // Each card's count is the number of its footprints, and the counts add up to the hops made.
+  claim @counts.size == @cards.size
+  claim every card in 0..@cards.size { @counts[card] == @footprints.count(it => it.card == card) }
+  claim @counts.sum() == @footprints.size
+  // The flea stays where hops are proved to shrink distances.
+  claim every print in @footprints { is_in_range(print.spot) }
+
+spec fn has_choice(cards: [Card], bans: [Letter]) -> Bool {
+  any card in cards { not bans.has(card.letter) }
+}
+
+// Returns none if the deck has a dead end.
+pub fn Run.of(deck: Deck, seed: Int) -> Run? {
+  claim (result is none) == (any card in deck.cards {
+    every next in deck.cards { card.bans.has(next.letter) }
+  })
+
+  claim if result is some(run) { run.cards == deck.cards and run.footprints.is_empty() }
+
+  if not deck.dead_ends().is_empty() { return none }
+  var rng = random.new(seed)
+  next = choose(deck.cards, [], edit rng)
+  Run { cards: deck.cards, footprints: [], counts: List.filled(deck.cards.size, 0), next, rng }
+}
+
+pub fn Run.hops(self) -> Size { @footprints.size }
+
+// Where the flea stood before the hop with this index.
+pub fn Run.spot_before(self, index: Size) -> Spot {
+  require index <= @footprints.size
+
+  if index == 0 { start } else { @footprints[index - 1].spot }
+}
+
+pub fn Run.spot(self) -> Spot { @spot_before(@footprints.size) }
+
+pub fn Run.hop(edit self) {
+  claim identical(@cards, old @cards)
+  claim identical(
+    @footprints,
+    old @footprints + [Footprint { spot: old @cards[@next].hop().carry(@spot()), card: old @next }],
+  )
+
+  card = @next
+  (leap, from) = (@cards[card].hop(), @spot())
+  proof hop.stays_in_range(leap, from)
+  @footprints.push(Footprint { spot: leap.carry(from), card })
+  @counts[card] += 1
+  @next = choose(@cards, @cards[card].bans, edit @rng)
+}
+
+pub fn Run.hop_until(edit self, hops: Size) {
+  claim @footprints.size == max(hops, old @footprints.size)
+
+  while @footprints.size < hops { @hop() }
+}
+
+// A gentle hop makes a large copy of the picture, and needs more footprints to fill it. So a card
+// is drawn in proportion to its copy's area, or a fern would never grow its tip. The floor keeps
+// the boldest cards from being forgotten.
+pub fn weight(card: Card) -> Int {
+  claim 30 <= result <= 1000
+
+  (1000.0 * card.stride.scale() * card.stride.scale()).round().to_int_clamped(30, 1000)
+}
+
+// Draws one of the cards that aren't banned, and returns its position.
+fn choose(cards: [Card], bans: [Letter], edit rng: Rng) -> Size {
+  proved require has_choice(cards, bans)
+  claim result < cards.size and not bans.has(cards[result].letter)
+
+  tickets = cards.map(card => if bans.has(card.letter) { 0 } else { weight(card) })
+  var ticket = rng.below(tickets.sum())
+  for at, held in tickets {
+    if ticket < held { return at }
+    ticket -= held
+  }
+
+  panic("every ticket belongs to a card")
+}

@@ -1,0 +1,61 @@
+import ./deck { deck_with }
+import ./spot { Pin }
+
+pub fn run_of(deck: Deck, hops: Size, seed: Int = 1) -> Run {
+  var run = Run.of(deck, seed) else panic("the deck has a dead end")
+  run.hop_until(hops)
+  run
+}
+
+fn times_followed(run: Run, first: Size, second: Size) -> Int {
+  var count = 0
+  for i in 1..run.hops() {
+    if run.footprints[i - 1].card == first and run.footprints[i].card == second { count += 1 }
+  }
+
+  count
+}
+
+test "a deck with a dead end doesn't start, even if no card leads to it" {
+  expect Run.of(deck_with([[:b], [:a, :b]]), 1) is none
+}
+
+test "the flea walks a single card's footprints toward its pin" {
+  deck = Deck.of([Card { letter: :c, pin: Pin { x: 40, y: 220 } }]) else panic("it's a deck")
+  run = run_of(deck, 2)
+  expect run.footprints.map(print => (print.spot.x, print.spot.y))
+    == [(240.0, 420.0), (140.0, 320.0)]
+  expect run.counts == [2]
+}
+
+test "a ban works one way only, and every pair that's allowed turns up" {
+  run = run_of(deck_with([[:b], [], [:c]]), 3000)
+  for first in 0..3 {
+    for second in 0..3 {
+      is_banned = (first, second) == (0, 1) or (first, second) == (2, 2)
+      expect (times_followed(run, first, second) == 0) == is_banned
+    }
+  }
+}
+
+test "bans go by letter, and not by a card's place in the deck" {
+  var deck = deck_with([[:c], [], []])
+  deck.remove(:b)
+  run = run_of(deck, 200)
+  expect times_followed(run, 0, 1) == 0 and times_followed(run, 0, 0) > 0
+}
+
+test "cards are drawn in proportion to the area of their copies" {
+  pin = Pin { x: 0, y: 0 }
+  deck = Deck.of([Card { letter: :a, pin }, Card { letter: :b, pin, stride: :three_quarters }])
+    else panic("it's a deck")
+
+  // A quarter against a sixteenth is four to one.
+  expect 7800 < run_of(deck, 10_000).counts[0] < 8200
+}
+
+test "a seed repeats its run, and another seed doesn't" {
+  deck = deck_with([[], [], []])
+  expect run_of(deck, 50, seed: 7).footprints == run_of(deck, 50, seed: 7).footprints
+  expect run_of(deck, 50, seed: 7).footprints != run_of(deck, 50, seed: 8).footprints
+}
