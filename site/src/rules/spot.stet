@@ -12,6 +12,10 @@ pub fn Spot.squared_distance(self, other: Spot) -> F64 {
 
 pub fn Spot.distance(self, other: Spot) -> F64 { @squared_distance(other).sqrt() }
 
+pub fn Spot.is_on_sheet(self) -> Bool {
+  0.0 <= @x <= F64(sheet_size) and 0.0 <= @y <= F64(sheet_size)
+}
+
 pub type Coordinate = Int where 0 <= it <= sheet_size
 
 // A place where a pin can stand, which is always on the sheet.

@@ -1,0 +1,71 @@
+// Comparing the flea's dust with the picture that was asked for.
+import ./deck { Deck }
+import ./run { Run }
+import ./spot { Spot }
+import ./stencil { Stencil }
+
+pub const hops_in_a_run = 40_000
+
+// The flea may start far from the picture. Each hop shrinks that gap, so its first few aren't
+// judged.
+pub const warm_up_hops = 40
+
+// Both scores have to reach this, in thousandths.
+pub const pass_mark = 990
+
+// A picture to aim for. It's the dust of another flea, which had the right cards.
+pub type Target { pub readonly spots: List<Spot>, stencil: Stencil }
+
+// Returns none if the deck has a dead end.
+pub fn Target.of(deck: Deck) -> Target? {
+  spots = try dust_of(deck, hops_in_a_run)
+  Target { stencil: Stencil(spots), spots }
+}
+
+// What a deck draws in this many hops, less the warm-up. It's the same each time.
+pub fn dust_of(deck: Deck, hops: Size) -> List<Spot>? {
+  var run = try Run.of(deck, 0)
+  run.hop_until(hops)
+  settled_spots(run)
+}
+
+fn settled_spots(run: Run) -> List<Spot> {
+  run.footprints[min(warm_up_hops, run.hops())..].map(print => print.spot)
+}
+
+// `strays` has the indexes of the footprints that are off the target, and `missed` has the spots of
+// the target that no footprint came near. They're out of `judged` and `wanted`.
+pub data Verdict { strays: List<Size>, judged: Size, missed: List<Spot>, wanted: Size }
+
+pub fn Target.judge(self, run: Run) -> Verdict {
+  claim every i in 0..run.footprints.size {
+    result.strays.has(i) == (i >= warm_up_hops and not @stencil.covers(run.footprints[i].spot))
+  }
+
+  var strays = List<Size>()
+  for i, print in run.footprints {
+    if i >= warm_up_hops and not @stencil.covers(print.spot) { strays.push(i) }
+  }
+
+  settled = settled_spots(run)
+  inked = Stencil(settled)
+  missed = @spots.filter(spot => not inked.covers(spot))
+  Verdict { strays, judged: settled.size, missed, wanted: @spots.size }
+}
+
+// The thousandths of the footprints that are on the target.
+pub fn Verdict.accuracy(self) -> Int { thousandths(@judged - @strays.size, @judged) }
+
+// The thousandths of the target that have a footprint on them.
+pub fn Verdict.coverage(self) -> Int { thousandths(@wanted - @missed.size, @wanted) }
+
+pub fn Verdict.is_match(self) -> Bool { @accuracy() >= pass_mark and @coverage() >= pass_mark }
+
+// This rounds down, so that a score is never 100% while anything is wrong.
+fn thousandths(part: Int, whole: Size) -> Int {
+  if whole == 0 { 0 } else { 1000 * part / whole }
+}
+
+pub fn as_percent(score: Int) -> Text {
+  if score % 10 == 0 { "{score / 10}%" } else { "{score / 10}.{score % 10}%" }
+}
