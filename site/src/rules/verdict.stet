@@ -11,15 +11,16 @@ pub const hops_in_a_run = 40_000
 pub const warm_up_hops = 40
 
 // Both scores have to reach this, in thousandths.
-pub const pass_mark = 990
+pub const pass_mark = 995
 
 // A picture to aim for. It's the dust of another flea, which had the right cards.
 pub type Target { pub readonly spots: List<Spot>, stencil: Stencil }
 
 // Returns none if the deck has a dead end.
 pub fn Target.of(deck: Deck) -> Target? {
-  spots = try dust_of(deck, hops_in_a_run)
-  Target { stencil: Stencil(spots), spots }
+  // The other flea hops for longer, so that it finds the rare corners that ours might.
+  spots = try dust_of(deck, 4 * hops_in_a_run)
+  Target { stencil: Stencil(spots, 1), spots: spots[..hops_in_a_run] }
 }
 
 // What a deck draws in this many hops, less the warm-up. It's the same each time.
@@ -48,7 +49,9 @@ pub fn Target.judge(self, run: Run) -> Verdict {
   }
 
   settled = settled_spots(run)
-  inked = Stencil(settled)
+
+  // Our dust is thinner than the target's, so each footprint is allowed to reach further.
+  inked = Stencil(settled, 2)
   missed = @spots.filter(spot => not inked.covers(spot))
   Verdict { strays, judged: settled.size, missed, wanted: @spots.size }
 }

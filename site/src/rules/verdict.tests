@@ -37,9 +37,9 @@ test "a run that's still warming up scores nothing" {
   expect (verdict.judged, verdict.accuracy(), verdict.coverage()) == (0, 0, 0)
 }
 
-test "scores round down, and 99% is enough" {
+test "scores round down, and 99.5% is enough" {
   one_off = Verdict { strays: [50], judged: 39_960, missed: [], wanted: 10 }
   expect as_percent(one_off.accuracy()) == "99.9%" and as_percent(one_off.coverage()) == "100%"
-  expect Verdict { ..one_off, judged: 100 }.is_match()
-  expect not Verdict { ..one_off, judged: 99 }.is_match()
+  expect Verdict { ..one_off, judged: 200 }.is_match()
+  expect not Verdict { ..one_off, judged: 199 }.is_match()
 }
