@@ -1,0 +1,84 @@
+// The run that's on the sheet, and the controls that move it along.
+import ../rules/pace
+import ../rules/run { Run }
+import ../rules/verdict { hops_in_a_run }
+import ./desk
+
+// `stepping` lasts until the flea next lands.
+pub type Motion = still | stepping | running
+
+pub var run: Run? = none
+pub var motion = Motion.still
+
+// How far the flea is through its next hop, from 0 to 1.
+pub var airborne = 0.0
+
+// This tells one run from the next, so that the sheet knows to start clean.
+pub var serial = 0
+
+pub live hops = @run?.hops() else 0
+pub live is_finished = @hops == hops_in_a_run
+
+pub fn play() {
+  if begin() { @motion = :running }
+}
+
+pub fn pause() { @motion = :still }
+
+// A second press doesn't wait for the first hop to land.
+pub fn step() {
+  if @motion == :stepping { land(@hops + 1) }
+  if begin() { @motion = :stepping }
+}
+
+pub fn skip_to_end() {
+  if begin() { land(hops_in_a_run) }
+}
+
+// Starts a new run unless there's one to go on with. Returns false if the deck has a dead end.
+fn begin() -> Bool {
+  if @run is none or @is_finished {
+    @run = Run.of(desk.deck, Random.below(1_000_000_000))
+    @serial += 1
+  }
+
+  @run is not none
+}
+
+// Brings the flea down, with this many hops made in all.
+fn land(total: Size) {
+  if edit @run is some(run) { run.hop_until(min(total, hops_in_a_run)) }
+  @airborne = 0.0
+  if @is_finished { @motion = :still }
+}
+
+task fly {
+  run while @motion != :still
+
+  var last_frame = await Window.next_frame()
+  loop {
+    now = await Window.next_frame()
+
+    // A hidden tab gets no frames, so a long gap counts as a short one.
+    advance(min(now - last_frame, 100.0) / 1000.0)
+    last_frame = now
+  }
+}
+
+fn advance(seconds: F64) {
+  match @motion {
+    :still => {}
+    :stepping => {
+      @airborne += 2.0 * seconds
+      if @airborne >= 1.0 {
+        land(@hops + 1)
+        @motion = :still
+      }
+    }
+    :running => {
+      due = @airborne + pace.speed(@hops) * seconds
+      land(@hops + due.floor().to_int_clamped(0, hops_in_a_run))
+      if not @is_finished { @airborne = due - due.floor() }
+    }
+  }
+}

@@ -1,0 +1,29 @@
+.controls {
+  display: flex;
+  flex-wrap: wrap;
+  justify-content: center;
+  gap: 0.5rem;
+  margin-top: 0.75rem;
+}
+
+button {
+  border: 1px solid #ffffff38;
+  background: #ffffff10;
+  color: var(--desk-text);
+}
+
+button:hover:enabled { background: #ffffff24; }
+button:focus-visible { outline-color: var(--gold); }
+
+.go { min-width: 9rem; border-color: var(--gold); background: var(--gold); color: #241a05; font-weight: 700; }
+.go:hover:enabled { background: #ffd67d; }
+
+.tally {
+  margin-top: 0.5rem;
+  color: var(--desk-muted);
+  font-variant-numeric: lining-nums tabular-nums;
+  text-align: center;
+}
+
+.tally span { color: color-mix(in oklab, var(--ink) 45%, white); }
+.tally b { color: var(--desk-text); white-space: nowrap; }

@@ -1,0 +1,45 @@
+// The buttons under the sheet, and the tally of hops.
+import icons { Icon }
+import ../state/outing
+
+pub view Controls() {
+  <div class="controls">
+    <button
+      class="go"
+      on.click={if outing.motion == :running { outing.pause() } else { outing.play() }}
+    >
+      if outing.motion == :running {
+        <Icon name={icons.pause}/>
+        "Pause"
+      } else if outing.is_finished {
+        <Icon name={icons.rotate_ccw}/>
+        "Hop again"
+      } else {
+        <Icon name={icons.play}/>
+        if outing.run is none { "Let it hop" } else { "Carry on" }
+      }
+    </button>
+    <button disabled={outing.is_finished} on.click={outing.step()}>
+      <Icon name={icons.step_forward}/>"One hop"
+    </button>
+    <button disabled={outing.is_finished} on.click={outing.skip_to_end()}>
+      <Icon name={icons.fast_forward}/>"Skip to the end"
+    </button>
+  </div>
+  <Tally/>
+}
+
+view Tally() {
+  <p class="tally">
+    if outing.run is some(run) {
+      for i, card in run.cards {
+        if i > 0 { " + " }
+        <span style.--ink={card.letter.ink}>{run.counts[i].with_commas()}</span>
+      }
+      " = "
+      <b>"{run.hops().with_commas()} {if run.hops() == 1 { "hop" } else { "hops" }}"</b>
+    } else {
+      "The flea is waiting, with ink on its feet."
+    }
+  </p>
+}

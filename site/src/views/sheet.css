@@ -1,0 +1,17 @@
+.sheet {
+  position: relative;
+  aspect-ratio: 1;
+  border-radius: 3px;
+  background: var(--paper);
+  box-shadow: var(--lifted), inset 0 0 60px #b8975222;
+  user-select: none;
+}
+
+.sheet > :global(*) {
+  position: absolute;
+  inset: 0;
+  width: 100%;
+  height: 100%;
+}
+
+.guide { opacity: 0.2; transition: opacity 0.6s; }
