@@ -58,3 +58,17 @@ body { background: none; }
 }
 
 .stage { grid-area: stage; }
+
+.paper {
+  display: grid;
+  gap: 0.5rem;
+  padding: 0.8rem 1rem 1rem;
+  border-radius: 3px;
+  background: var(--paper);
+  color: var(--black-ink);
+  box-shadow: var(--lifted);
+  line-height: 1.35;
+
+  h2 { font-size: 1.3rem; line-height: 1.2; }
+  button:not(.primary, .link, .plain) { border-color: var(--paper-edge); background: #fffdf6; }
+}

@@ -1,5 +1,6 @@
 // A puzzle in which a flea hops at random, and its footprints draw a fractal.
 import ./views/controls { Controls }
+import ./views/hand { Hand }
 import ./views/sheet { Sheet }
 
 view Page() {
@@ -15,6 +16,7 @@ view Page() {
         <Sheet/>
         <Controls/>
       </section>
+      <Hand/>
     </main>
   </div>
 }

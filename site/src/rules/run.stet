@@ -62,6 +62,17 @@ pub fn Run.spot_before(self, index: Size) -> Spot {
 
 pub fn Run.spot(self) -> Spot { @spot_before(@footprints.size) }
 
+pub fn Run.next_card(self) -> read Card { @cards[@next] }
+
+// Whether the flea's last card kept it from drawing this one next.
+pub fn Run.is_barred(self, letter: Letter) -> Bool {
+  @footprints.last() is some(last) and not @cards[last.card].allows(letter)
+}
+
+pub fn Run.count_of(self, letter: Letter) -> Int {
+  if @cards.find_where(card => card.letter == letter) is some(at) { @counts[at] } else { 0 }
+}
+
 pub fn Run.hop(edit self) {
   claim identical(@cards, old @cards)
   claim identical(

@@ -1,7 +1,10 @@
 // What's on the desk: the picture that's wanted, and the player's cards.
+import ../rules/deck { Card, Deck, Letter }
+import ../rules/pegs { free_place }
 import ../rules/plates { Plate }
 import ../rules/puzzle { Puzzle }
 import ../rules/verdict { Target }
+import ./outing
 
 pub var plate = Plate.triangle
 
@@ -9,3 +12,38 @@ pub live puzzle = Puzzle.of(@plate)
 pub live target = Target.of(@puzzle.answer)
 
 pub var deck = Puzzle.of(:triangle).dealt
+
+var chosen = Letter.a
+
+// The card that's open for editing.
+pub live selected = @deck.card(@chosen) else @deck.cards[0]
+pub live dead_ends = @deck.dead_ends().map(card => card.letter)
+
+pub fn select(letter: Letter) { @chosen = letter }
+
+pub fn put_card(card: Card) { change(it => it.put(card)) }
+
+pub fn set_allowed(next: Letter, is_allowed: Bool) {
+  var card = copy @selected
+  card.set_allowed(next, is_allowed)
+  put_card(card)
+}
+
+pub fn copy_hop_to_all() { change(it => it.copy_hop(@selected)) }
+
+pub fn add_card() {
+  pin = free_place(@deck, @puzzle.pegs)
+  change(it => if it.add(@selected, pin) is some(letter) { select(letter) })
+}
+
+pub fn remove_card() { change(it => it.remove(@selected.letter)) }
+
+// Every change to the cards comes through here. The dust belongs to the cards that made it, so it's
+// swept away.
+fn change(make_change: fn(edit Deck)) {
+  var changed = copy @deck
+  make_change(edit changed)
+  if changed == @deck { return }
+  @deck = changed
+  outing.clear()
+}

@@ -19,6 +19,9 @@ pub var serial = 0
 pub live hops = @run?.hops() else 0
 pub live is_finished = @hops == hops_in_a_run
 
+// Whether the flea is going slowly enough that it's worth showing each choice.
+pub live is_followed = @motion != :running or pace.is_slow_enough_to_follow(@hops)
+
 pub fn play() {
   if begin() { @motion = :running }
 }
@@ -33,6 +36,13 @@ pub fn step() {
 
 pub fn skip_to_end() {
   if begin() { land(hops_in_a_run) }
+}
+
+pub fn clear() {
+  @run = none
+  @motion = :still
+  @airborne = 0.0
+  @serial += 1
 }
 
 // Starts a new run unless there's one to go on with. Returns false if the deck has a dead end.

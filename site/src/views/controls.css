@@ -18,6 +18,8 @@ button:focus-visible { outline-color: var(--gold); }
 .go { min-width: 9rem; border-color: var(--gold); background: var(--gold); color: #241a05; font-weight: 700; }
 .go:hover:enabled { background: #ffd67d; }
 
+.stuck { margin-top: 0.5rem; color: #ffb4a8; text-align: center; }
+
 .tally {
   margin-top: 0.5rem;
   color: var(--desk-muted);

@@ -1,11 +1,16 @@
 // The buttons under the sheet, and the tally of hops.
 import icons { Icon }
+import ../rules/wording { listed }
+import ../state/desk
 import ../state/outing
 
 pub view Controls() {
+  live is_stuck = not desk.dead_ends.is_empty()
+
   <div class="controls">
     <button
       class="go"
+      disabled={@is_stuck}
       on.click={if outing.motion == :running { outing.pause() } else { outing.play() }}
     >
       if outing.motion == :running {
@@ -19,14 +24,20 @@ pub view Controls() {
         if outing.run is none { "Let it hop" } else { "Carry on" }
       }
     </button>
-    <button disabled={outing.is_finished} on.click={outing.step()}>
+    <button disabled={@is_stuck or outing.is_finished} on.click={outing.step()}>
       <Icon name={icons.step_forward}/>"One hop"
     </button>
-    <button disabled={outing.is_finished} on.click={outing.skip_to_end()}>
+    <button disabled={@is_stuck or outing.is_finished} on.click={outing.skip_to_end()}>
       <Icon name={icons.fast_forward}/>"Skip to the end"
     </button>
   </div>
-  <Tally/>
+  if @is_stuck {
+    <p class="stuck" role="alert">
+      "No card may follow {listed(desk.dead_ends, "or")}, so the flea would be stuck. Lift a ban."
+    </p>
+  } else {
+    <Tally/>
+  }
 }
 
 view Tally() {

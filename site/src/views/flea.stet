@@ -6,12 +6,11 @@ import ../state/outing
 
 pub view Flea() {
   if outing.run is some(run) {
-    card = run.cards[run.next]
+    card = run.next_card()
     from = run.spot()
     to = card.hop().carry(from)
     part = outing.airborne
-    is_followed = outing.motion != :running or pace.is_slow_enough_to_follow(run.hops())
-    if is_followed and part > 0.0 {
+    if outing.is_followed and part > 0.0 {
       <line
         class="aim"
         x1={from.x}
@@ -25,7 +24,7 @@ pub view Flea() {
       spot={pace.in_flight(card, from, part)}
       lift={4.0 * part * (1.0 - part) * (25.0 + 0.25 * from.distance(to))}
       faces_left={to.x < from.x}
-      is_blurred={not is_followed and run.hops() > 150}
+      is_blurred={not outing.is_followed and run.hops() > 150}
     />
   } else {
     <Body spot={start} lift={0.0} faces_left={false} is_blurred={false}/>

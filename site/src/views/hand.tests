@@ -1,0 +1,95 @@
+import test_tabs { css, open_tab, role, wait }
+import ../helpers { cards_shown, counts_shown, hops_shown, open_card, tally_shown, toggle_bans }
+
+with test_tabs
+
+test "the sliders and the bans change just the card that's open" {
+  tab = open_tab("/")
+  open_card(tab, "B")
+  tab.type("Part of the way", "11")
+  tab.type("Turn", "-45")
+  toggle_bans(tab, "C", ["C", "A"])
+  expect cards_shown(tab) == [
+    "Card A: 1/2 of the way, no turn",
+    "Card B: 2/3 of the way, 45° counterclockwise",
+    "Card C: 1/2 of the way, no turn, never followed by A or C",
+  ]
+  expect tab.texts(css(".face .extras")) == ["", "↺45°", "AC"]
+  expect tab.value("Turn") == "0"
+}
+
+test "a card with no successor is flagged, and the flea won't start until that's mended" {
+  tab = open_tab("/")
+  toggle_bans(tab, "B", ["A", "B"])
+  expect tab.is_enabled("Let it hop") and not tab.is_visible("Dead end")
+
+  tab.click("C may follow B")
+  expect tab.texts(css(".dead-end b")) == ["B"] and tab.is_visible("Dead end")
+  expect tab.has_text(role(:alert), "No card may follow B, so the flea would be stuck.")
+  for button in ["Let it hop", "One hop", "Skip to the end"] { expect tab.is_disabled(button) }
+
+  tab.click("A may follow B")
+  expect tab.is_enabled("Let it hop") and not tab.is_visible("Dead end")
+}
+
+test "removing a card flags one that could only be followed by it" {
+  tab = open_tab("/")
+  toggle_bans(tab, "A", ["A", "B"])
+  open_card(tab, "C")
+  tab.click("Remove")
+  expect tab.texts(css(".dead-end b")) == ["A"] and tab.is_disabled("Let it hop")
+}
+
+test "each card shows its own count, and one that nothing may lead to is hardly played" {
+  tab = open_tab("/")
+  for card in ["A", "B", "C"] { toggle_bans(tab, card, ["B"]) }
+  open_card(tab, "C")
+  tab.type("Part of the way", "12")
+  tab.click("Skip to the end")
+
+  // B can only be the first card, and C's copy has a quarter of the area of A's.
+  [a, b, c] = counts_shown(tab) else panic("there are three cards")
+  expect a + b + c == 40_000 and b <= 1 and 7_600 < c < 8_400
+  expect tally_shown(tab) == [a, b, c]
+}
+
+test "a slow flea shows which card it drew, and which ones it couldn't" {
+  tab = open_tab("/")
+  toggle_bans(tab, "A", ["A", "C"])
+  toggle_bans(tab, "B", ["A", "B"])
+  toggle_bans(tab, "C", ["B", "C"])
+  for _ in 0..4 {
+    tab.click("One hop")
+    before = counts_shown(tab)
+    drawn = tab.texts(css(".drawn b"))
+    wait(1s)
+    played = ["A", "B", "C"].find(drawn[0]) else panic("no card was drawn")
+    expect counts_shown(tab)[played] == before[played] + 1
+    expect tab.texts(css(".drawn b")) == [["B", "C", "A"][played]]
+    expect tab.count(css(".barred")) == 2 and tab.count(css(".barred.drawn")) == 0
+  }
+}
+
+test "changing a card stops the flea and clears its counts, but opening one doesn't" {
+  tab = open_tab("/")
+  tab.click("Let it hop")
+  wait(3s)
+  open_card(tab, "B")
+  expect hops_shown(tab) > 0 and tab.is_visible("Pause")
+  tab.type("Turn", "10")
+  wait(2s)
+  expect counts_shown(tab) == [] and tab.is_visible("Let it hop")
+}
+
+test "cards can be added up to seven, and removed down to one" {
+  tab = open_tab("/")
+  tab.type("Turn", "30")
+  for _ in 0..4 { tab.click("Add a card") }
+  expect cards_shown(tab)[6] == "Card G: 1/2 of the way, 30° clockwise"
+  expect tab.is_visible("Card G") and not tab.is_visible("Add a card")
+
+  tab.click("Same hop for all")
+  expect cards_shown(tab).all(card => card.ends_with("30° clockwise"))
+  for _ in 0..6 { tab.click("Remove") }
+  expect cards_shown(tab).size == 1 and tab.is_disabled("Remove")
+}
