@@ -69,6 +69,7 @@ body { background: none; }
   box-shadow: var(--lifted);
   line-height: 1.35;
 
+  h2, h3, p, ol, dl { margin: 0; }
   h2 { font-size: 1.3rem; line-height: 1.2; }
-  button:not(.primary, .link, .plain) { border-color: var(--paper-edge); background: #fffdf6; }
+  button:not(.primary, .link, .plain) { border: 1px solid var(--paper-edge); background: #fffdf6; }
 }

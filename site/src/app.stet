@@ -1,6 +1,7 @@
 // A puzzle in which a flea hops at random, and its footprints draw a fractal.
 import ./views/controls { Controls }
 import ./views/hand { Hand }
+import ./views/request { Request }
 import ./views/sheet { Sheet }
 
 view Page() {
@@ -12,6 +13,7 @@ view Page() {
       </hgroup>
     </header>
     <main class="desk">
+      <Request/>
       <section class="stage" aria-label="The flea's sheet">
         <Sheet/>
         <Controls/>

@@ -1,5 +1,5 @@
 // Ways to read the page back, which all the page tests share.
-import test_tabs { BrowserTab, css }
+import test_tabs { BrowserTab, TestColor, css }
 
 pub fn number_in(text: Str) -> Int {
   text.replace(",", "").words().list().filter_map(word => word.to_int()).first()
@@ -20,4 +20,38 @@ pub fn open_card(tab: BrowserTab, letter: Str) { tab.click(css("#card-{letter.lo
 pub fn toggle_bans(tab: BrowserTab, card: Str, followers: [Str]) {
   open_card(tab, card)
   for next in followers { tab.click("{next} may follow {card}") }
+}
+
+pub fn sheet() -> Text { css(".sheet > svg") }
+
+// Where a pin stands, as in "translate(500 135)".
+pub fn pin_place(tab: BrowserTab, letter: Str) -> Text {
+  tab.attribute("Pin {letter}", "transform") else panic("the pin has no place")
+}
+
+// Takes the pin whose point is at `from` by its head, and lets go with its point at `to`.
+pub fn drag_pin(tab: BrowserTab, from: (F64, F64), to: (F64, F64)) {
+  tab.point_at(sheet(), from.0, from.1 - 40.0)
+  tab.pointer_down()
+  tab.point_at(sheet(), to.0, to.1 - 40.0)
+  tab.pointer_up()
+}
+
+// The colors that a canvas has within 8 units of a spot on the sheet.
+pub fn inks_near(tab: BrowserTab, canvas: Str, x: F64, y: F64) -> List<TestColor> {
+  scale = tab.bounding_box(css(canvas)).width / 1000.0
+  var inks = List<TestColor>()
+  for down in -8..=8 by 4 {
+    for right in -8..=8 by 4 {
+      color = tab.color_at(css(canvas), (x + F64(right)) * scale, (y + F64(down)) * scale)
+      if color.a > 60 { inks.push(color) }
+    }
+  }
+
+  inks
+}
+
+// Whether any of them is this color, give or take the rounding at a dot's soft edge.
+pub fn has_ink(inks: [TestColor], r: Int, g: Int, b: Int) -> Bool {
+  inks.any(ink => (ink.r - r).abs() + (ink.g - g).abs() + (ink.b - b).abs() < 15)
 }

@@ -3,6 +3,7 @@ import ../rules/deck { Card, Deck, Letter }
 import ../rules/pegs { free_place }
 import ../rules/plates { Plate }
 import ../rules/puzzle { Puzzle }
+import ../rules/spot { Pin }
 import ../rules/verdict { Target }
 import ./outing
 
@@ -14,6 +15,7 @@ pub live target = Target.of(@puzzle.answer)
 pub var deck = Puzzle.of(:triangle).dealt
 
 var chosen = Letter.a
+pub var shows_tracing = true
 
 // The card that's open for editing.
 pub live selected = @deck.card(@chosen) else @deck.cards[0]
@@ -21,7 +23,14 @@ pub live dead_ends = @deck.dead_ends().map(card => card.letter)
 
 pub fn select(letter: Letter) { @chosen = letter }
 
+pub fn set_tracing(is_shown: Bool) { @shows_tracing = is_shown }
+
 pub fn put_card(card: Card) { change(it => it.put(card)) }
+
+pub fn move_pin(letter: Letter, pin: Pin) {
+  card = @deck.card(letter) else return
+  put_card(Card { ..card, pin })
+}
 
 pub fn set_allowed(next: Letter, is_allowed: Bool) {
   var card = copy @selected

@@ -24,7 +24,7 @@
 }
 
 .cards :global([role="tab"])::after { content: none; }
-.cards :global([aria-selected="true"]) .face { box-shadow: 0 0 0 3px var(--gold), var(--lifted); }
+.cards :global([aria-selected="true"]) .face { box-shadow: 0 0 0 3px var(--gold); }
 
 .face {
   position: relative;
@@ -34,7 +34,7 @@
   border-radius: 7px;
   background: var(--paper);
   color: var(--ink);
-  box-shadow: var(--lifted);
+  box-shadow: 0 2px 4px #0006;
   line-height: 1.15;
   transition: translate 0.15s, opacity 0.15s;
 }

@@ -7,6 +7,7 @@ import ../rules/wording { card_in_words }
 import ../state/desk
 import ../state/outing
 import ./editor { Editor }
+import ./tracing { TracingSwitch }
 
 pub view Hand() {
   <section class="hand" aria-label="Your cards">
@@ -29,6 +30,7 @@ pub view Hand() {
       }
     </div>
     <tabs.Panel id="cards"><Editor card={desk.selected}/></tabs.Panel>
+    <TracingSwitch/>
   </section>
 }
 

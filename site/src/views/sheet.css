@@ -15,3 +15,5 @@
 }
 
 .guide { opacity: 0.2; transition: opacity 0.6s; }
+
+svg { overflow: visible; }

@@ -1,9 +1,19 @@
 // The sheet of paper. From the bottom up, it has the target, the dust, and all that moves.
-import ../rules/spot { sheet_size }
+import ../rules/spot { Spot, sheet_size }
 import ../state/desk
+import ../state/grip
+import ../state/outing
 import ./dust { Dust }
 import ./flea { Flea }
 import ./paint { Engraving }
+import ./pins { Pins }
+import ./tracing { Tracing }
+
+// The event gives pixels on the screen, and the sheet may be drawn at any size.
+fn spot_of(event: PointerEvent) -> Spot {
+  scale = F64(sheet_size) / event.width
+  Spot { x: event.x * scale, y: event.y * scale }
+}
 
 pub view Sheet() {
   <div class="sheet">
@@ -17,7 +27,17 @@ pub view Sheet() {
       />
     }
     <Dust/>
-    <svg viewBox="0 0 {sheet_size} {sheet_size}" role="group" aria-label="The sheet">
+    if outing.run is none and desk.shows_tracing { <Tracing/> }
+    <svg
+      viewBox="0 0 {sheet_size} {sheet_size}"
+      role="group"
+      aria-label="The sheet"
+      on.pointermove={grip.move(event.id, spot_of(event))}
+      on.pointerdown={grip.anchor(event.id, spot_of(event))}
+      on.pointerup={grip.let_go(event.id)}
+      on.pointercancel={grip.let_go(event.id)}
+    >
+      <Pins/>
       <Flea/>
     </svg>
   </div>

@@ -1,0 +1,52 @@
+// The pegs, and a pin for each card.
+import ../rules/deck { Card }
+import ../rules/pegs
+import ../state/desk
+import ../state/grip
+
+pub view Pins() {
+  <g class="pegs" class.offered={grip.held_letter is not none}>
+    for i, peg in desk.puzzle.pegs key i { <circle cx={peg.x} cy={peg.y} r="11"/> }
+  </g>
+  for card in desk.deck.cards { <Pushpin card={card}/> }
+}
+
+view Pushpin(card: Card) {
+  fn nudge(event: KeyEvent) {
+    (right, down) = match event.key {
+      "ArrowLeft" => (-1, 0)
+      "ArrowRight" => (1, 0)
+      "ArrowUp" => (0, -1)
+      "ArrowDown" => (0, 1)
+      else => return
+    }
+
+    event.prevent_default()
+    steps = if event.shift { 5 } else { 1 }
+    desk.select(card.letter)
+    desk.move_pin(card.letter, pegs.nudged(card.pin, steps * right, steps * down, desk.puzzle.pegs))
+  }
+
+  // Chromium ignores touch-action inside an <svg>. Preventing the touch keeps a drag from turning
+  // into a scroll, and the rest of the sheet still scrolls the page.
+  <g
+    class="pin"
+    class.selected={desk.selected.letter == card.letter}
+    transform="translate({card.pin.x} {card.pin.y})"
+    role="button"
+    tabindex="0"
+    aria-label="Pin {card.letter.label}"
+    aria-description="{card.pin.x} across and {card.pin.y} down. The arrow keys move it."
+    on.pointerdown={if event.button == 0 { grip.take_hold(card.letter, event.id) }}
+    on.pointermove={}
+    on.touchstart.prevent={}
+    on.keydown={nudge(event)}
+  >
+    <g class="body">
+      <circle class="halo" cy="-40" r="25"/>
+      <path d="M0 0 L-5 -22 H5 Z"/>
+      <circle class="head" cy="-40" r="19" fill={card.letter.ink}/>
+      <text y="-32">{card.letter.label}</text>
+    </g>
+  </g>
+}

@@ -1,0 +1,56 @@
+import test_tabs { css, open_blank_tab, open_tab }
+import ../helpers { drag_pin, hops_shown, pin_place, sheet }
+
+with test_tabs
+
+test "a pin follows the pointer, snaps to a peg, and stays put once it's let go" {
+  tab = open_tab("/")
+  drag_pin(tab, (800.0, 300.0), (650.0, 420.0))
+  expect pin_place(tab, "C") == "translate(650 420)" and tab.is_visible("Card C")
+  drag_pin(tab, (650.0, 420.0), (512.0, 150.0))
+  expect pin_place(tab, "C") == "translate(500 135)"
+  tab.point_at(sheet(), 300.0, 500.0)
+  expect pin_place(tab, "C") == "translate(500 135)"
+}
+
+test "a pin can't be dragged off the sheet" {
+  tab = open_tab("/")
+  drag_pin(tab, (800.0, 300.0), (1100.0, 300.0))
+  expect pin_place(tab, "C") == "translate(1000 300)"
+}
+
+test "clicking a pin opens its card and leaves the dust alone" {
+  tab = open_tab("/")
+  tab.click("Skip to the end")
+  tab.click("Pin B")
+  expect tab.is_visible("Card B") and hops_shown(tab) == 40_000
+}
+
+test "the arrow keys move a pin off a peg, and onto another" {
+  tab = open_tab("/")
+  tab.press_in("Pin C", "up")
+  expect pin_place(tab, "C") == "translate(800 290)"
+  for _ in 0..3 { tab.press("shift+up") }
+  for _ in 0..6 { tab.press("shift+left") }
+  expect pin_place(tab, "C") == "translate(500 135)"
+}
+
+test "a second finger doesn't disturb a drag, and an interrupted touch lets go" {
+  tab = open_blank_tab()
+  tab.add_touch_screen()
+  tab.visit("/")
+  tab.finger_down(sheet(), 800.0, 260.0)
+  tab.finger_down(sheet(), 70.0, 840.0, finger: 2)
+  tab.finger_move(sheet(), 170.0, 700.0, finger: 2)
+  tab.finger_move(sheet(), 700.0, 460.0)
+  expect pin_place(tab, "A") == "translate(70 880)" and pin_place(tab, "C") == "translate(700 500)"
+  expect tab.count(css(".offered")) == 1
+  tab.cancel_touch()
+  expect tab.count(css(".offered")) == 0
+}
+
+test "a new card's pin goes on a free peg" {
+  tab = open_tab("/")
+  tab.click("Add a card")
+  expect pin_place(tab, "D") == "translate(500 135)"
+}
