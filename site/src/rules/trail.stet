@@ -1,0 +1,74 @@
+// Working out how footprints came to be where they are.
+import ./deck { Card, Letter }
+import ./run { Run }
+import ./spot { Spot }
+
+pub const trail_length = 4
+
+pub data Step { card: Card, from: Spot, to: Spot }
+
+// The last few hops that led to the footprint at `index`, oldest first.
+pub fn trail(run: Run, index: Size) -> List<Step> {
+  require index < run.footprints.size
+  claim result.size == min(index + 1, trail_length)
+  claim every back in 0..result.size {
+    identical(result[result.size - 1 - back].card, run.cards[run.footprints[index - back].card])
+      and identical(result[result.size - 1 - back].to, run.footprints[index - back].spot)
+  }
+
+  size = min(index + 1, trail_length)
+  List.filled_by(size, i => step_at(run, index + 1 - size + i))
+}
+
+fn step_at(run: Run, index: Size) -> Step {
+  print = run.footprints[index]
+  Step { card: run.cards[print.card], from: run.spot_before(index), to: print.spot }
+}
+
+// The last two cards before a footprint.
+pub data Ending { first: Letter, second: Letter }
+
+pub fn ending_at(run: Run, index: Size) -> Ending {
+  require 1 <= index < run.footprints.size
+
+  Ending {
+    first: run.cards[run.footprints[index - 1].card].letter,
+    second: run.cards[run.footprints[index].card].letter,
+  }
+}
+
+// Of the `total` footprints that had this ending, `strays` has the indexes of those that strayed.
+pub data Suspect { key ending: Ending, strays: List<Size> = [], total: Int = 0 }
+
+// Every ending that left a stray among the footprints from `first` on. The likeliest to stray comes
+// first.
+pub fn suspects(run: Run, strays: [Size], first: Size) -> List<Suspect> {
+  require first >= 1
+
+  var by_ending = Map<Ending, Suspect>()
+  for index in first..run.hops() {
+    ending = ending_at(run, index)
+    by_ending.get_or_insert(ending, Suspect { ending }).total += 1
+  }
+
+  for index in strays {
+    ending = ending_at(run, index)
+    by_ending.get_or_insert(ending, Suspect { ending }).strays.push(index)
+  }
+
+  by_ending.values()
+    .filter(suspect => not suspect.strays.is_empty())
+    .sorted_by(it => (0.0 - F64(it.strays.size) / F64(it.total), 0 - it.total))
+}
+
+// The footprint that someone who points at `spot` means. A stray that's close wins over a closer
+// footprint that isn't one, since strays are what people are hunting.
+pub fn footprint_near(run: Run, strays: [Size], spot: Spot) -> Size? {
+  if nearest(run, strays, spot, 6.0) is some(stray) { return stray }
+  nearest(run, List.filled_by(run.hops(), index => index), spot, 20.0)
+}
+
+fn nearest(run: Run, indexes: [Size], spot: Spot, reach: F64) -> Size? {
+  index = try indexes.min_by(index => run.footprints[index].spot.squared_distance(spot))
+  if run.footprints[index].spot.distance(spot) <= reach { index } else { none }
+}
