@@ -37,12 +37,12 @@ pub fn drag_pin(tab: BrowserTab, from: (F64, F64), to: (F64, F64)) {
   tab.pointer_up()
 }
 
-// The colors that a canvas has within 8 units of a spot on the sheet.
+// The colors that a canvas has within 4 units of a spot on the sheet.
 pub fn inks_near(tab: BrowserTab, canvas: Str, x: F64, y: F64) -> List<TestColor> {
   scale = tab.bounding_box(css(canvas)).width / 1000.0
   var inks = List<TestColor>()
-  for down in -8..=8 by 4 {
-    for right in -8..=8 by 4 {
+  for down in -4..=4 by 4 {
+    for right in -4..=4 by 4 {
       color = tab.color_at(css(canvas), (x + F64(right)) * scale, (y + F64(down)) * scale)
       if color.a > 60 { inks.push(color) }
     }
@@ -54,4 +54,10 @@ pub fn inks_near(tab: BrowserTab, canvas: Str, x: F64, y: F64) -> List<TestColor
 // Whether any of them is this color, give or take the rounding at a dot's soft edge.
 pub fn has_ink(inks: [TestColor], r: Int, g: Int, b: Int) -> Bool {
   inks.any(ink => (ink.r - r).abs() + (ink.g - g).abs() + (ink.b - b).abs() < 15)
+}
+
+pub fn mend_triangle(tab: BrowserTab) {
+  tab.press_in("Pin C", "up")
+  for _ in 0..3 { tab.press("shift+up") }
+  for _ in 0..6 { tab.press("shift+left") }
 }

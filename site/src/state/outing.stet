@@ -3,6 +3,7 @@ import ../rules/pace
 import ../rules/run { Run }
 import ../rules/verdict { hops_in_a_run }
 import ./desk
+import ./inquest
 
 // `stepping` lasts until the flea next lands.
 pub type Motion = still | stepping | running
@@ -31,6 +32,7 @@ pub fn pause() { @motion = :still }
 // A second press doesn't wait for the first hop to land.
 pub fn step() {
   if @motion == :stepping { land(@hops + 1) }
+  if @is_finished { return }
   if begin() { @motion = :stepping }
 }
 
@@ -43,13 +45,14 @@ pub fn clear() {
   @motion = :still
   @airborne = 0.0
   @serial += 1
+  inquest.close()
 }
 
 // Starts a new run unless there's one to go on with. Returns false if the deck has a dead end.
 fn begin() -> Bool {
   if @run is none or @is_finished {
+    clear()
     @run = Run.of(desk.deck, Random.below(1_000_000_000))
-    @serial += 1
   }
 
   @run is not none
@@ -59,7 +62,10 @@ fn begin() -> Bool {
 fn land(total: Size) {
   if edit @run is some(run) { run.hop_until(min(total, hops_in_a_run)) }
   @airborne = 0.0
-  if @is_finished { @motion = :still }
+  if @is_finished {
+    @motion = :still
+    inquest.open()
+  }
 }
 
 task fly {

@@ -1,5 +1,6 @@
 // The canvas that holds the footprints.
 import browser
+import ../state/inquest
 import ../state/outing
 import ./paint
 
@@ -10,10 +11,15 @@ pub view Dust() {
   var painted: Size = 0
 
   task repaint {
-    restart on @mounted_pen, outing.serial, outing.is_finished
+    restart on @mounted_pen, outing.serial, outing.is_finished, inquest.accused?.ending
 
     pen = @mounted_pen else return
     paint.wipe(pen)
+    if outing.run is some(run) and inquest.verdict is some(verdict) and not verdict.is_match() {
+      paint.marked(pen, run, verdict, inquest.accused?.strays else verdict.strays)
+      return
+    }
+
     @painted = 0
     loop {
       paint_new_footprints(pen)

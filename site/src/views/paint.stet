@@ -3,6 +3,7 @@ import browser
 import math { tau }
 import ../rules/run { Run }
 import ../rules/spot { Spot, sheet_size }
+import ../rules/verdict { Verdict }
 
 // The width of one grain of dust.
 pub const grain = 1.7
@@ -42,6 +43,26 @@ pub fn blots(pen: CanvasRenderingContext2D, run: Run, first: Size) {
     pen.arc(print.spot.x, print.spot.y, 1.0 + 4.5 / (1.0 + F64(index) / 90.0), 0, tau)
     pen.fill()
   }
+}
+
+// Paints a run that missed: gaps in highlighter, good footprints in black, and strays in red. Those
+// strays that aren't in `stressed` are pale.
+pub fn marked(pen: CanvasRenderingContext2D, run: Run, verdict: Verdict, stressed: [Size]) {
+  dots(pen, verdict.missed, "#f8dc73", 5.0)
+
+  is_stray = Set.of(verdict.strays)
+  others = List.filled_by(run.hops(), index => Size(index)).filter(index => not is_stray.has(index))
+  dots(pen, spots_at(run, others), black_ink, grain)
+  if stressed.size < verdict.strays.size {
+    dots(pen, spots_at(run, verdict.strays), "#eab9ae", grain)
+  }
+
+  // A handful of strays would be lost among thousands of grains, unless they were larger.
+  dots(pen, spots_at(run, stressed), "#d0211c", if stressed.size < 500 { 4.0 } else { 2.0 })
+}
+
+fn spots_at(run: Run, indexes: [Size]) -> List<Spot> {
+  indexes.map(index => run.footprints[index].spot)
 }
 
 // A picture that never changes. Give it a key to show another.

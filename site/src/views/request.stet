@@ -1,10 +1,16 @@
 // The note that says which picture is wanted.
 import ../rules/plates
 import ../state/desk
+import ../state/inquest
 import ./paint { Engraving }
+import ./report { Inspection, Scores, Suspects }
 
 pub view Request() {
-  <section class="request paper" aria-label="The request">
+  <section
+    class="request paper"
+    class.judged={inquest.verdict is not none}
+    aria-label="The request"
+  >
     <hgroup>
       <p>"Plate {desk.plate.numeral}"</p>
       <h2>"The {desk.plate.title}"</h2>
@@ -19,10 +25,25 @@ pub view Request() {
         aria-label="The picture that's wanted"
       />
     }
-    <p>{plates.brief(desk.plate)}</p>
-    <details>
-      <summary>"Hint"</summary>
-      {plates.hint(desk.plate)}
-    </details>
+    <div class="finding" aria-live="polite">
+      if inquest.verdict is some(verdict) {
+        <Scores verdict={verdict}/>
+      } else {
+        <p>{plates.brief(desk.plate)}</p>
+      }
+    </div>
+    if inquest.is_match {
+      <p class="moral">{plates.moral(desk.plate)}</p>
+      <Inspection/>
+    } else {
+      if inquest.verdict is not none {
+        <Inspection/>
+        <Suspects/>
+      }
+      <details>
+        <summary>"Hint"</summary>
+        {plates.hint(desk.plate)}
+      </details>
+    }
   </section>
 }

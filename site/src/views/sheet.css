@@ -17,3 +17,7 @@
 .guide { opacity: 0.2; transition: opacity 0.6s; }
 
 svg { overflow: visible; }
+
+.finished svg { cursor: crosshair; }
+.matched .guide { opacity: 0; }
+.matched { box-shadow: var(--lifted), 0 0 0 3px var(--gold), 0 0 50px #f0c05a55; transition: box-shadow 0.8s; }

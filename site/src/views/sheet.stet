@@ -2,11 +2,13 @@
 import ../rules/spot { Spot, sheet_size }
 import ../state/desk
 import ../state/grip
+import ../state/inquest
 import ../state/outing
 import ./dust { Dust }
 import ./flea { Flea }
 import ./paint { Engraving }
 import ./pins { Pins }
+import ./route { Route }
 import ./tracing { Tracing }
 
 // The event gives pixels on the screen, and the sheet may be drawn at any size.
@@ -15,8 +17,18 @@ fn spot_of(event: PointerEvent) -> Spot {
   Spot { x: event.x * scale, y: event.y * scale }
 }
 
+fn press(event: PointerEvent) {
+  grip.anchor(event.id, spot_of(event))
+  if grip.held_letter is none { inquest.choose_at(spot_of(event)) }
+}
+
+fn follow(event: PointerEvent) {
+  grip.move(event.id, spot_of(event))
+  if not event.touch { inquest.point_at(spot_of(event)) }
+}
+
 pub view Sheet() {
-  <div class="sheet">
+  <div class="sheet" class.finished={outing.is_finished} class.matched={inquest.is_match}>
     if desk.target is some(target) {
       <Engraving
         class="guide"
@@ -32,11 +44,13 @@ pub view Sheet() {
       viewBox="0 0 {sheet_size} {sheet_size}"
       role="group"
       aria-label="The sheet"
-      on.pointermove={grip.move(event.id, spot_of(event))}
-      on.pointerdown={grip.anchor(event.id, spot_of(event))}
+      on.pointermove={follow(event)}
+      on.pointerdown={press(event)}
+      on.pointerleave={inquest.point_away()}
       on.pointerup={grip.let_go(event.id)}
       on.pointercancel={grip.let_go(event.id)}
     >
+      <Route/>
       <Pins/>
       <Flea/>
     </svg>

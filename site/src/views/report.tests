@@ -1,0 +1,119 @@
+import test_tabs { BrowserTab, css, open_tab }
+import ../helpers { has_ink, inks_near, mend_triangle, number_in, open_card, sheet, toggle_bans }
+
+with test_tabs
+
+fn scores(tab: BrowserTab) -> List<F64> {
+  tab.texts(css(".score b")).map(text => text.replace("%", "").to_float() else panic("it's {text}"))
+}
+
+fn trail_shown(tab: BrowserTab) -> List<Text> { tab.texts(css(".trail li")) }
+
+fn subject(tab: BrowserTab) -> Text { tab.texts(css(".subject"))[0] }
+
+// The right triangle, and a fourth card that puts a small copy in the hole in its middle.
+fn run_with_a_fourth_card(tab: BrowserTab) {
+  mend_triangle(tab)
+  for _ in 0..3 { tab.click("Add a card") }
+  tab.type("Part of the way", "12")
+  for letter in ["D", "E"] {
+    open_card(tab, letter)
+    tab.click("Remove")
+  }
+
+  tab.click("Skip to the end")
+}
+
+test "the right cards match, and each third of the triangle is in its card's ink" {
+  tab = open_tab("/")
+  mend_triangle(tab)
+  tab.click("Skip to the end")
+  expect tab.is_visible("A match!") and scores(tab) == [100.0, 100.0]
+  expect tab.has_text(css(".moral"), "Sierpiński") and not tab.is_visible("Next stray")
+  expect has_ink(inks_near(tab, "#dust", 90.0, 871.0), 36, 73, 155)
+  expect has_ink(inks_near(tab, "#dust", 910.0, 871.0), 29, 122, 77)
+  expect has_ink(inks_near(tab, "#dust", 500.0, 160.0), 168, 100, 0)
+}
+
+test "too few cards leave yellow gaps and no strays" {
+  tab = open_tab("/")
+  open_card(tab, "C")
+  tab.click("Remove")
+  tab.click("Skip to the end")
+
+  // A and B draw only the bottom edge, which is all on the target.
+  expect tab.is_visible("Not yet") and scores(tab)[0] == 100.0 and scores(tab)[1] < 10.0
+  expect tab.texts(css(".key")) == ["Both need 99.5%. Gaps are yellow."]
+  expect tab.count(css(".suspect")) == 0
+  expect has_ink(inks_near(tab, "#dust", 500.0, 160.0), 248, 220, 115)
+  expect has_ink(inks_near(tab, "#dust", 500.0, 880.0), 43, 38, 34)
+}
+
+test "strays are red, are counted, and name the card that made them" {
+  tab = open_tab("/")
+  run_with_a_fourth_card(tab)
+  strays = number_in(tab.texts(css(".key b"))[0])
+  expect scores(tab)[0] == F64(1000 * (39_960 - strays) / 39_960) / 10.0
+  expect has_ink(inks_near(tab, "#dust", 500.0, 694.0), 208, 33, 28)
+
+  // F's copy is in the hole, apart from its three corners, which touch the hole's edges.
+  expect tab.texts(css(".pair")).sorted() == ["A then F", "B then F", "C then F", "F then F"]
+  for share in tab.texts(css(".share")) {
+    (part, whole) = share.cut_text(" of ")
+    expect number_in(part) * 100 >= number_in(whole else "") * 98
+  }
+
+  (part, whole) = tab.texts(css(".share"))[0].cut_text(" of ")
+  expect tab.texts(css(".pair"))[0] == "F then F" and some(part) == whole
+
+  expect subject(tab).contains("a stray") and trail_shown(tab)[3] == "F"
+}
+
+test "accusing an ending picks out its strays, until it's pressed again" {
+  tab = open_tab("/")
+  run_with_a_fourth_card(tab)
+  tab.click(css(".pair", text: "B then F"))
+  var seen = Set<Text>()
+  for _ in 0..3 {
+    expect trail_shown(tab)[2..] == ["B", "F"] and tab.texts(css(".route text")) == trail_shown(tab)
+    seen.add(subject(tab))
+    tab.click("Next stray")
+  }
+
+  // These are the right and left feet of F's copy, which come after B and after A.
+  expect seen.size == 3 and has_ink(inks_near(tab, "#dust", 590.0, 692.0), 208, 33, 28)
+  expect not has_ink(inks_near(tab, "#dust", 410.0, 692.0), 208, 33, 28)
+  tab.click(css(".pair", text: "B then F"))
+  expect has_ink(inks_near(tab, "#dust", 410.0, 692.0), 208, 33, 28)
+}
+
+test "pointing at a footprint spells out its place, and a click keeps it" {
+  tab = open_tab("/")
+  mend_triangle(tab)
+  tab.click("Skip to the end")
+
+  // This is in the top third, and in that one's left third, then the right, and then the top.
+  tab.point_at(sheet(), 446.0, 440.0)
+  expect trail_shown(tab) == ["C", "B", "A", "C"] and subject(tab).contains("on target")
+  tab.hover("Hop again")
+  expect trail_shown(tab) == []
+
+  tab.point_at(sheet(), 446.0, 440.0)
+  tab.pointer_down()
+  tab.pointer_up()
+  tab.hover("Hop again")
+  expect trail_shown(tab) == ["C", "B", "A", "C"]
+}
+
+test "the verdict and the dust go when a card changes, or the flea hops again" {
+  tab = open_tab("/")
+  tab.click("Skip to the end")
+  expect tab.is_visible("Not yet") and tab.count(css(".route")) == 1
+  tab.click("Hop again")
+  expect not tab.is_visible("Not yet") and tab.count(css(".route")) == 0
+
+  tab.click("Skip to the end")
+  expect inks_near(tab, "#dust", 500.0, 880.0) != []
+  toggle_bans(tab, "A", ["A"])
+  expect not tab.is_visible("Not yet") and inks_near(tab, "#dust", 500.0, 880.0) == []
+}
