@@ -1,8 +1,10 @@
 // A puzzle in which a flea hops at random, and its footprints draw a fractal.
+import widgets/tabs
 import ./views/controls { Controls }
 import ./views/hand { Hand }
 import ./views/request { Request }
 import ./views/sheet { Sheet }
+import ./views/shelf { Shelf }
 
 view Page() {
   <div class="page light">
@@ -11,14 +13,17 @@ view Page() {
         <h1>"Instructions for a Flea"</h1>
         <p>"You write the cards. It picks at random."</p>
       </hgroup>
+      <Shelf/>
     </header>
-    <main class="desk">
-      <Request/>
-      <section class="stage" aria-label="The flea's sheet">
-        <Sheet/>
-        <Controls/>
-      </section>
-      <Hand/>
+    <main>
+      <tabs.Panel id="plates" class="desk">
+        <Request/>
+        <section class="stage" aria-label="The flea's sheet">
+          <Sheet/>
+          <Controls/>
+        </section>
+        <Hand/>
+      </tabs.Panel>
     </main>
   </div>
 }

@@ -61,3 +61,5 @@ pub fn mend_triangle(tab: BrowserTab) {
   for _ in 0..3 { tab.press("shift+up") }
   for _ in 0..6 { tab.press("shift+left") }
 }
+
+pub fn open_leaf(tab: BrowserTab, title: Str) { tab.click(css(".name", text: title)) }

@@ -6,13 +6,14 @@ import ../rules/puzzle { Puzzle }
 import ../rules/spot { Pin }
 import ../rules/verdict { Target }
 import ./outing
+import ./progress
 
-pub var plate = Plate.triangle
+pub var plate = Plate.from_name(progress.last_open()) else :triangle
 
 pub live puzzle = Puzzle.of(@plate)
 pub live target = Target.of(@puzzle.answer)
 
-pub var deck = Puzzle.of(:triangle).dealt
+pub var deck = progress.deck_on(@plate.name) else @puzzle.dealt
 
 var chosen = Letter.a
 pub var shows_tracing = true
@@ -20,6 +21,16 @@ pub var shows_tracing = true
 // The card that's open for editing.
 pub live selected = @deck.card(@chosen) else @deck.cards[0]
 pub live dead_ends = @deck.dead_ends().map(card => card.letter)
+
+// Turns to another plate, with the cards that were last left on it.
+pub fn open(plate: Plate) {
+  if plate == @plate { return }
+  @plate = plate
+  @deck = progress.deck_on(plate.name) else @puzzle.dealt
+  @chosen = :a
+  outing.clear()
+  progress.keep_open(plate.name)
+}
 
 pub fn select(letter: Letter) { @chosen = letter }
 
@@ -55,4 +66,5 @@ fn change(make_change: fn(edit Deck)) {
   if changed == @deck { return }
   @deck = changed
   outing.clear()
+  progress.keep_deck(@plate.name, @deck)
 }

@@ -4,6 +4,7 @@ import ../rules/trail { Ending, Suspect }
 import ../rules/verdict { Verdict, warm_up_hops }
 import ./desk
 import ./outing
+import ./progress
 
 pub var verdict: Verdict? = none
 pub var suspects: List<Suspect> = []
@@ -23,7 +24,12 @@ pub fn open() {
   run = outing.run else return
   judged = (desk.target else return).judge(run)
   @suspects = trail.suspects(run, judged.strays, warm_up_hops)
-  if not judged.is_match() { @chosen = @suspects.first()?.strays[0] }
+  if judged.is_match() {
+    progress.keep_matched(desk.plate.name)
+  } else {
+    @chosen = @suspects.first()?.strays[0]
+  }
+
   @verdict = judged
 }
 

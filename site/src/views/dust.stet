@@ -36,8 +36,8 @@ pub view Dust() {
 
   <canvas
     id="dust"
-    width="1500"
-    height="1500"
+    width="1200"
+    height="1200"
     role="img"
     aria-label="The flea's footprints"
     on.mount={@mounted_pen = paint.pen_of(element)}

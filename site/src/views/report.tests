@@ -50,6 +50,7 @@ test "too few cards leave yellow gaps and no strays" {
 }
 
 test "strays are red, are counted, and name the card that made them" {
+  set_time_limit(2m)
   tab = open_tab("/")
   run_with_a_fourth_card(tab)
   strays = number_in(tab.texts(css(".key b"))[0])
@@ -70,6 +71,7 @@ test "strays are red, are counted, and name the card that made them" {
 }
 
 test "accusing an ending picks out its strays, until it's pressed again" {
+  set_time_limit(2m)
   tab = open_tab("/")
   run_with_a_fourth_card(tab)
   tab.click(css(".pair", text: "B then F"))

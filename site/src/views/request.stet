@@ -18,8 +18,9 @@ pub view Request() {
     if desk.target is some(target) {
       <Engraving
         class="wanted"
+        key={desk.plate}
         spots={target.spots}
-        pixels={600}
+        pixels={500}
         width={2.0}
         role="img"
         aria-label="The picture that's wanted"
@@ -34,13 +35,16 @@ pub view Request() {
     </div>
     if inquest.is_match {
       <p class="moral">{plates.moral(desk.plate)}</p>
+      if desk.plate.next() is some(next) {
+        <button class="primary" on.click={desk.open(next)}>"On to the {next.title}"</button>
+      }
       <Inspection/>
     } else {
       if inquest.verdict is not none {
         <Inspection/>
         <Suspects/>
       }
-      <details>
+      <details key={desk.plate}>
         <summary>"Hint"</summary>
         {plates.hint(desk.plate)}
       </details>

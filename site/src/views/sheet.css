@@ -21,3 +21,4 @@ svg { overflow: visible; }
 .finished svg { cursor: crosshair; }
 .matched .guide { opacity: 0; }
 .matched { box-shadow: var(--lifted), 0 0 0 3px var(--gold), 0 0 50px #f0c05a55; transition: box-shadow 0.8s; }
+.finished :global(.pegs:not(.offered)) { display: none; }

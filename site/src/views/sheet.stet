@@ -32,8 +32,9 @@ pub view Sheet() {
     if desk.target is some(target) {
       <Engraving
         class="guide"
+        key={desk.plate}
         spots={target.spots}
-        pixels={1500}
+        pixels={1200}
         width={paint.grain}
         aria-hidden="true"
       />

@@ -1,0 +1,53 @@
+.shelf { max-width: 100%; }
+.shelf :global([role="tablist"]) { gap: 0; margin: 0; padding: 0; border: 0; box-shadow: none; overflow-x: auto; }
+
+.shelf :global([role="tab"]) {
+  position: relative;
+  display: grid;
+  flex: none;
+  justify-items: center;
+  gap: 0.15rem;
+  width: 4.3rem;
+  height: auto;
+  margin: 0;
+  padding: 0.35rem 0 0;
+  border: 0;
+  background: none;
+  box-shadow: none;
+  color: var(--desk-muted);
+  outline-color: white;
+}
+
+.shelf :global([role="tab"])::after { content: none; }
+.shelf :global([aria-selected="true"]) { color: var(--gold); }
+
+.stamp {
+  display: grid;
+  place-items: center;
+  width: 3rem;
+  height: 3rem;
+  border-radius: 3px;
+  background: var(--paper);
+  color: var(--black-ink);
+  opacity: 0.7;
+  transition: opacity 0.15s;
+}
+
+.stamp :global(canvas) { width: 100%; }
+.shelf :global(:hover) > .stamp { opacity: 1; }
+.shelf :global([aria-selected="true"]) .stamp { opacity: 1; box-shadow: 0 0 0 2px var(--gold); }
+.name { font-size: 0.8rem; line-height: 1.2; }
+
+.seal {
+  position: absolute;
+  top: 0;
+  right: 0.2rem;
+  display: grid;
+  place-items: center;
+  width: 1.15rem;
+  height: 1.15rem;
+  border-radius: 50%;
+  background: #1d7a4d;
+  color: white;
+  font-size: 0.7rem;
+}
