@@ -73,3 +73,11 @@ body { background: none; }
   h2 { font-size: 1.3rem; line-height: 1.2; }
   button:not(.primary, .link, .plain) { border: 1px solid var(--paper-edge); background: #fffdf6; }
 }
+
+.request {
+  grid-area: request;
+
+  hgroup { text-align: center; }
+  hgroup p { color: var(--pencil); font-size: 0.8rem; letter-spacing: 0.15em; text-transform: uppercase; }
+  h2 { font-size: 1.5rem; font-style: italic; font-weight: 400; }
+}

@@ -1,10 +1,12 @@
 // A puzzle in which a flea hops at random, and its footprints draw a fractal.
 import widgets/tabs
+import ./state/desk
 import ./views/controls { Controls }
 import ./views/hand { Hand }
 import ./views/request { Request }
 import ./views/sheet { Sheet }
 import ./views/shelf { Shelf }
+import ./views/sketchbook { SketchNote }
 
 view Page() {
   <div class="page light">
@@ -17,7 +19,10 @@ view Page() {
     </header>
     <main>
       <tabs.Panel id="plates" class="desk">
-        <Request/>
+        match desk.leaf {
+          :plate(plate) => <Request plate={plate}/>
+          :sketchbook => <SketchNote/>
+        }
         <section class="stage" aria-label="The flea's sheet">
           <Sheet/>
           <Controls/>

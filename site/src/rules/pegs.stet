@@ -23,7 +23,8 @@ fn peg_within(reach: F64, spot: Spot, pegs: [Pin]) -> Pin? {
   if peg.spot().distance(spot) <= reach { peg } else { none }
 }
 
-fn on_sheet(spot: Spot) -> Pin {
+// The nearest place where a pin can stand.
+pub fn on_sheet(spot: Spot) -> Pin {
   Pin {
     x: spot.x.round().to_int_clamped(0, sheet_size),
     y: spot.y.round().to_int_clamped(0, sheet_size),

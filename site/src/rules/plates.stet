@@ -9,8 +9,6 @@ pub table Plate | numeral: Str | title: Str {
   dragon        | "VII"        | "Dragon"
 }
 
-pub fn Plate.next(self) -> Plate? { Plate.all.get(Int(self) + 1) }
-
 pub table brief(plate: Plate) -> Str {
   :triangle  => "Each card takes the flea half way to its pin, but one pin has slipped. Drag it back, and let the flea hop."
   :snowflake => "These six hops are too timid, and their footprints run together. The flake is also a card short."

@@ -1,19 +1,19 @@
 // What's on the desk: the picture that's wanted, and the player's cards.
 import ../rules/deck { Card, Deck, Letter }
+import ../rules/leaf { Leaf, book }
 import ../rules/pegs { free_place }
-import ../rules/plates { Plate }
-import ../rules/puzzle { Puzzle }
+import ../rules/sketch
 import ../rules/spot { Pin }
 import ../rules/verdict { Target }
 import ./outing
 import ./progress
 
-pub var plate = Plate.from_name(progress.last_open()) else :triangle
+pub var leaf = book.first_where(it => it.id() == progress.last_open()) else book[0]
 
-pub live puzzle = Puzzle.of(@plate)
-pub live target = Target.of(@puzzle.answer)
+pub live peg_places = @leaf.pegs()
+pub live target = if @leaf.puzzle() is some(puzzle) { Target.of(puzzle.answer) } else { none }
 
-pub var deck = progress.deck_on(@plate.name) else @puzzle.dealt
+pub var deck = cards_left_on(@leaf)
 
 var chosen = Letter.a
 pub var shows_tracing = true
@@ -22,14 +22,15 @@ pub var shows_tracing = true
 pub live selected = @deck.card(@chosen) else @deck.cards[0]
 pub live dead_ends = @deck.dead_ends().map(card => card.letter)
 
-// Turns to another plate, with the cards that were last left on it.
-pub fn open(plate: Plate) {
-  if plate == @plate { return }
-  @plate = plate
-  @deck = progress.deck_on(plate.name) else @puzzle.dealt
+fn cards_left_on(leaf: Leaf) -> Deck { progress.deck_on(leaf.id()) else leaf.dealt() }
+
+pub fn open(leaf: Leaf) {
+  if leaf == @leaf { return }
+  @leaf = leaf
+  @deck = cards_left_on(leaf)
   @chosen = :a
   outing.clear()
-  progress.keep_open(plate.name)
+  progress.keep_open(leaf.id())
 }
 
 pub fn select(letter: Letter) { @chosen = letter }
@@ -52,11 +53,16 @@ pub fn set_allowed(next: Letter, is_allowed: Bool) {
 pub fn copy_hop_to_all() { change(it => it.copy_hop(@selected)) }
 
 pub fn add_card() {
-  pin = free_place(@deck, @puzzle.pegs)
+  pin = free_place(@deck, @peg_places)
   change(it => if it.add(@selected, pin) is some(letter) { select(letter) })
 }
 
 pub fn remove_card() { change(it => it.remove(@selected.letter)) }
+
+pub fn deal_surprise() {
+  surprise = sketch.surprise(Random.below(1_000_000_000))
+  change(it => it = copy surprise)
+}
 
 // Every change to the cards comes through here. The dust belongs to the cards that made it, so it's
 // swept away.
@@ -66,5 +72,5 @@ fn change(make_change: fn(edit Deck)) {
   if changed == @deck { return }
   @deck = changed
   outing.clear()
-  progress.keep_deck(@plate.name, @deck)
+  progress.keep_deck(@leaf.id(), @deck)
 }

@@ -32,7 +32,7 @@ pub fn anchor(pointer: Int, at: Spot) {
 pub fn move(pointer: Int, to: Spot) {
   grip = held_by(pointer) else return
   point = Spot { x: to.x + grip.offset.x, y: to.y + grip.offset.y }
-  desk.move_pin(grip.letter, pegs.dropped(point, desk.puzzle.pegs))
+  desk.move_pin(grip.letter, pegs.dropped(point, desk.peg_places))
 }
 
 pub fn let_go(pointer: Int) {

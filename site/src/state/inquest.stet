@@ -25,7 +25,7 @@ pub fn open() {
   judged = (desk.target else return).judge(run)
   @suspects = trail.suspects(run, judged.strays, warm_up_hops)
   if judged.is_match() {
-    progress.keep_matched(desk.plate.name)
+    progress.keep_matched(desk.leaf.id())
   } else {
     @chosen = @suspects.first()?.strays[0]
   }

@@ -6,7 +6,7 @@ import ../state/grip
 
 pub view Pins() {
   <g class="pegs" class.offered={grip.held_letter is not none}>
-    for i, peg in desk.puzzle.pegs key i { <circle cx={peg.x} cy={peg.y} r="11"/> }
+    for i, peg in desk.peg_places key i { <circle cx={peg.x} cy={peg.y} r="11"/> }
   </g>
   for card in desk.deck.cards { <Pushpin card={card}/> }
 }
@@ -24,7 +24,7 @@ view Pushpin(card: Card) {
     event.prevent_default()
     steps = if event.shift { 5 } else { 1 }
     desk.select(card.letter)
-    desk.move_pin(card.letter, pegs.nudged(card.pin, steps * right, steps * down, desk.puzzle.pegs))
+    desk.move_pin(card.letter, pegs.nudged(card.pin, steps * right, steps * down, desk.peg_places))
   }
 
   // Chromium ignores touch-action inside an <svg>. Preventing the touch keeps a drag from turning

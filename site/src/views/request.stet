@@ -1,24 +1,24 @@
 // The note that says which picture is wanted.
-import ../rules/plates
+import ../rules/plates { Plate }
 import ../state/desk
 import ../state/inquest
 import ./paint { Engraving }
 import ./report { Inspection, Scores, Suspects }
 
-pub view Request() {
+pub view Request(plate: Plate) {
   <section
     class="request paper"
     class.judged={inquest.verdict is not none}
     aria-label="The request"
   >
     <hgroup>
-      <p>"Plate {desk.plate.numeral}"</p>
-      <h2>"The {desk.plate.title}"</h2>
+      <p>"Plate {plate.numeral}"</p>
+      <h2>"The {plate.title}"</h2>
     </hgroup>
     if desk.target is some(target) {
       <Engraving
         class="wanted"
-        key={desk.plate}
+        key={plate}
         spots={target.spots}
         pixels={500}
         width={2.0}
@@ -30,13 +30,13 @@ pub view Request() {
       if inquest.verdict is some(verdict) {
         <Scores verdict={verdict}/>
       } else {
-        <p>{plates.brief(desk.plate)}</p>
+        <p>{plates.brief(plate)}</p>
       }
     </div>
     if inquest.is_match {
-      <p class="moral">{plates.moral(desk.plate)}</p>
-      if desk.plate.next() is some(next) {
-        <button class="primary" on.click={desk.open(next)}>"On to the {next.title}"</button>
+      <p class="moral">{plates.moral(plate)}</p>
+      if desk.leaf.next() is some(next) {
+        <button class="primary" on.click={desk.open(next)}>"On to the {next.title()}"</button>
       }
       <Inspection/>
     } else {
@@ -44,9 +44,9 @@ pub view Request() {
         <Inspection/>
         <Suspects/>
       }
-      <details key={desk.plate}>
+      <details key={plate}>
         <summary>"Hint"</summary>
-        {plates.hint(desk.plate)}
+        {plates.hint(plate)}
       </details>
     }
   </section>

@@ -32,7 +32,7 @@ pub view Sheet() {
     if desk.target is some(target) {
       <Engraving
         class="guide"
-        key={desk.plate}
+        key={desk.leaf}
         spots={target.spots}
         pixels={1200}
         width={paint.grain}

@@ -29,6 +29,7 @@
   border-radius: 3px;
   background: var(--paper);
   color: var(--black-ink);
+  font-size: 1.4rem;
   opacity: 0.7;
   transition: opacity 0.15s;
 }

@@ -1,8 +1,7 @@
 // The row of plates to choose from.
 import icons { Icon }
 import widgets/tabs
-import ../rules/plates { Plate }
-import ../rules/puzzle { Puzzle }
+import ../rules/leaf { Leaf, book }
 import ../rules/verdict { dust_of }
 import ../state/desk
 import ../state/progress
@@ -13,21 +12,30 @@ pub view Shelf() {
     <tabs.Tabs
       id="plates"
       aria-label="Plates"
-      items={Plate.all}
-      selected={desk.plate}
+      items={book}
+      selected={desk.leaf}
       on.select={desk.open(value)}
     >
-      view label(plate) { <Stamp plate={plate}/> }
+      view label(leaf) { <Stamp leaf={leaf}/> }
     </tabs.Tabs>
   </div>
 }
 
-view Stamp(plate: Plate) {
-  live spots = dust_of(Puzzle.of(plate).answer, 4000) else []
-
-  <span class="stamp"><Engraving spots={@spots} pixels={120} width={7.0} aria-hidden="true"/></span>
-  <span class="name">{plate.title}</span>
-  if progress.is_matched(plate.name) {
+view Stamp(leaf: Leaf) {
+  <span class="stamp">
+    if leaf.puzzle() is some(puzzle) {
+      <Engraving
+        spots={dust_of(puzzle.answer, 4000) else []}
+        pixels={96}
+        width={8.0}
+        aria-hidden="true"
+      />
+    } else {
+      <Icon name={icons.feather}/>
+    }
+  </span>
+  <span class="name">{leaf.title()}</span>
+  if progress.is_matched(leaf.id()) {
     <span class="seal"><Icon name={icons.check}/><span class="sr-only">", matched"</span></span>
   }
 }

@@ -1,6 +1,8 @@
 // Tracing paper, which shows where the open card would carry the whole target. A deck is right when
-// these copies, taken together, make up the target again.
+// these copies, taken together, make up the target again. With no target, it shows a rough draft
+// of what the deck would draw.
 import browser
+import ../rules/verdict { dust_of }
 import ../state/desk
 import ./paint
 
@@ -10,19 +12,17 @@ const traced_spots = 12_000
 pub view Tracing() {
   var mounted_pen: CanvasRenderingContext2D? = none
 
-  task trace_card {
-    restart on @mounted_pen, desk.selected, desk.plate
+  task repaint {
+    restart on @mounted_pen, desk.leaf, desk.deck, desk.selected
 
     pen = @mounted_pen else return
-    target = desk.target else return
-    hop = desk.selected.hop()
     paint.wipe(pen)
-    paint.dots(
-      pen,
-      target.spots[..traced_spots].map(spot => hop.carry(spot)),
-      desk.selected.letter.ink,
-      2.0,
-    )
+    if desk.target is some(target) {
+      (hop, ink) = (desk.selected.hop(), desk.selected.letter.ink)
+      paint.dots(pen, target.spots[..traced_spots].map(spot => hop.carry(spot)), ink, 2.0)
+    } else if dust_of(desk.deck, traced_spots) is some(spots) {
+      paint.dots(pen, spots, paint.black_ink, 2.0)
+    }
   }
 
   <canvas
@@ -46,7 +46,13 @@ pub view TracingSwitch() {
     />
     <span>
       "Tracing paper"
-      <small>"Shows where card {desk.selected.letter.label} would carry the whole picture."</small>
+      <small>
+        if desk.target is none {
+          "Shows a draft of what the flea would draw."
+        } else {
+          "Shows where card {desk.selected.letter.label} would carry the whole picture."
+        }
+      </small>
     </span>
   </label>
 }

@@ -1,0 +1,123 @@
+// Decks for the sketchbook, where no picture is asked for.
+import math { tau }
+import random { Rng }
+import ./deck { Card, Deck, Letter }
+import ./hop { Stride, Turn }
+import ./pegs { on_sheet }
+import ./spot { Pin, Spot }
+import ./verdict { dust_of }
+
+const middle = Pin { x: 500, y: 500 }
+
+// Twelve pegs in a ring make triangles, squares and hexagons easy.
+pub fn pegs() -> List<Pin> { [middle] + ring(12, 400.0) }
+
+pub fn first_sketch() -> Deck {
+  var cards = rosette(3, :three_quarters, 0)
+  cards.push(Card { letter: :d, pin: middle, stride: :fifth, turn: 20 })
+  deck_of(cards)
+}
+
+// A deck that's likely to be pretty. It has no dead end, and its dust fits the sheet.
+pub fn surprise(seed: Int) -> Deck {
+  var rng = random.new(seed)
+  loop {
+    cards = match rng.below(3) {
+      0 => whirl(edit rng)
+      1 => doily(edit rng)
+      else => frond(edit rng)
+    }
+
+    if fitted(deck_of(cards)) is some(deck) { return deck }
+  }
+}
+
+// A few buds, which a gentle card in the middle winds inward.
+fn whirl(edit rng: Rng) -> List<Card> {
+  petals = rng.between(2, 5)
+  var cards =
+    rosette(petals, if petals < 4 { :three_quarters } else { :four_fifths }, any_turn(edit rng))
+  stride = pick([Stride.sixth, :fifth, :quarter], edit rng)
+  cards.push(Card { letter: Letter.all[petals], pin: middle, stride, turn: 5 * rng.between(3, 10) })
+  cards
+}
+
+// A ring of cards, each of which bans the ones that are certain steps further round.
+fn doily(edit rng: Rng) -> List<Card> {
+  petals = rng.between(4, 7)
+  banned_steps = rng.sample(List.filled_by(petals, step => step), petals - 3)
+  var cards = rosette(petals, :half, pick([0, 0, 180, any_turn(edit rng)], edit rng))
+  for i in 0..petals {
+    for step in banned_steps { cards[i].set_allowed(Letter.all[(i + step) % petals], false) }
+  }
+
+  cards
+}
+
+// A relative of the fern, which curls further.
+fn frond(edit rng: Rng) -> List<Card> {
+  curl = 5 * rng.between(-4, 4)
+  leaflet = pick([Stride.two_thirds, :golden], edit rng)
+  [
+    Card {
+      letter: :a,
+      pin: Pin { x: 500, y: 100 },
+      stride: pick([Stride.sixth, :fifth], edit rng),
+      turn: curl,
+    },
+    Card {
+      letter: :b,
+      pin: Pin { x: 500, y: 900 },
+      stride: leaflet,
+      turn: -5 * rng.between(8, 20),
+    },
+    Card { letter: :c, pin: Pin { x: 500, y: 820 }, stride: leaflet, turn: 5 * rng.between(8, 20) },
+  ]
+}
+
+// Moving and scaling the pins does the same to the dust. This does so until both fill the sheet.
+// Returns none if the dust would still be small, huddled far inside its pins.
+fn fitted(deck: Deck) -> Deck? {
+  dust = try dust_of(deck, 5000)
+  spots = dust + deck.cards.map(card => card.pin.spot())
+  (left, right) = extent(spots.map(spot => spot.x))
+  (top, bottom) = extent(spots.map(spot => spot.y))
+  scale = 840.0 / span(spots)
+  if scale * span(dust) < 600.0 { return none }
+
+  deck_of(deck.cards.map(card => {
+    x = 500.0 + scale * (F64(card.pin.x) - (left + right) / 2.0)
+    y = 500.0 + scale * (F64(card.pin.y) - (top + bottom) / 2.0)
+    Card { ..card, pin: on_sheet(Spot { x, y }) }
+  }))
+}
+
+fn span(spots: [Spot]) -> F64 {
+  (left, right) = extent(spots.map(spot => spot.x))
+  (top, bottom) = extent(spots.map(spot => spot.y))
+  max(right - left, bottom - top)
+}
+
+fn extent(numbers: [F64]) -> (F64, F64) {
+  (numbers.min() else panic("a deck has pins"), numbers.max() else panic("a deck has pins"))
+}
+
+fn rosette(petals: Int, stride: Stride, turn: Turn) -> List<Card> {
+  pins = ring(petals, 400.0)
+  List.filled_by(petals, i => Card { letter: Letter.all[i], pin: pins[i], stride, turn })
+}
+
+fn ring(count: Int, radius: F64) -> List<Pin> {
+  List.filled_by(count, i => {
+    angle = tau * F64(i) / F64(count)
+    on_sheet(Spot { x: 500.0 + radius * angle.sin(), y: 500.0 - radius * angle.cos() })
+  })
+}
+
+fn any_turn(edit rng: Rng) -> Turn { 15 * rng.between(-12, 12) }
+
+fn pick<T: Copy>(choices: [T], edit rng: Rng) -> T { choices[rng.below(choices.size)] }
+
+fn deck_of(take cards: List<Card>) -> Deck {
+  Deck.of(cards) else panic("a sketch has one to seven cards, in order")
+}
