@@ -1,5 +1,7 @@
 // A puzzle in which a flea hops at random, and its footprints draw a fractal.
+import site
 import widgets/tabs
+import widgets/toasts
 import ./state/desk
 import ./views/controls { Controls }
 import ./views/hand { Hand }
@@ -7,6 +9,18 @@ import ./views/request { Request }
 import ./views/sheet { Sheet }
 import ./views/shelf { Shelf }
 import ./views/sketchbook { SketchNote }
+
+const config = site.Config { base: "./" }
+
+task explain_broken_link {
+  if desk.is_link_broken {
+    toasts.show(
+      "That link isn't a puzzle. It may have been cut short.",
+      kind: :warning,
+      duration: 0s,
+    )
+  }
+}
 
 view Page() {
   <div class="page light">
@@ -19,9 +33,10 @@ view Page() {
     </header>
     <main>
       <tabs.Panel id="plates" class="desk">
-        match desk.leaf {
-          :plate(plate) => <Request plate={plate}/>
-          :sketchbook => <SketchNote/>
+        if desk.leaf.note() is some(note) {
+          <Request key={desk.leaf} note={note}/>
+        } else {
+          <SketchNote/>
         }
         <section class="stage" aria-label="The flea's sheet">
           <Sheet/>
@@ -30,5 +45,6 @@ view Page() {
         <Hand/>
       </tabs.Panel>
     </main>
+    <toasts.ToastList/>
   </div>
 }

@@ -1,4 +1,6 @@
 // What's on the desk: the picture that's wanted, and the player's cards.
+import router
+import ../rules/dare
 import ../rules/deck { Card, Deck, Letter }
 import ../rules/leaf { Leaf, book }
 import ../rules/pegs { free_place }
@@ -8,7 +10,12 @@ import ../rules/verdict { Target }
 import ./outing
 import ./progress
 
-pub var leaf = book.first_where(it => it.id() == progress.last_open()) else book[0]
+// A friend's link adds a leaf to the book, and opens it.
+live dared = dare.from_link(router.query("dare") else "")
+pub live is_link_broken = router.query("dare") is not none and @dared is none
+pub live leaves = if @dared is some(answer) { book + [Leaf.dare(answer)] } else { book }
+
+pub var leaf = first_leaf()
 
 pub live peg_places = @leaf.pegs()
 pub live target = if @leaf.puzzle() is some(puzzle) { Target.of(puzzle.answer) } else { none }
@@ -21,6 +28,11 @@ pub var shows_tracing = true
 // The card that's open for editing.
 pub live selected = @deck.card(@chosen) else @deck.cards[0]
 pub live dead_ends = @deck.dead_ends().map(card => card.letter)
+
+fn first_leaf() -> Leaf {
+  if @dared is some(answer) { return :dare(answer) }
+  book.first_where(leaf => leaf.id() == progress.last_open()) else book[0]
+}
 
 fn cards_left_on(leaf: Leaf) -> Deck { progress.deck_on(leaf.id()) else leaf.dealt() }
 

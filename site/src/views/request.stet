@@ -1,24 +1,24 @@
 // The note that says which picture is wanted.
-import ../rules/plates { Plate }
+import ../rules/leaf { Note }
 import ../state/desk
 import ../state/inquest
 import ./paint { Engraving }
 import ./report { Inspection, Scores, Suspects }
+import ./sharing { SaveButton }
 
-pub view Request(plate: Plate) {
+pub view Request(note: Note) {
   <section
     class="request paper"
     class.judged={inquest.verdict is not none}
     aria-label="The request"
   >
     <hgroup>
-      <p>"Plate {plate.numeral}"</p>
-      <h2>"The {plate.title}"</h2>
+      <p>{note.heading}</p>
+      <h2>"The {desk.leaf.title()}"</h2>
     </hgroup>
     if desk.target is some(target) {
       <Engraving
         class="wanted"
-        key={plate}
         spots={target.spots}
         pixels={500}
         width={2.0}
@@ -30,23 +30,24 @@ pub view Request(plate: Plate) {
       if inquest.verdict is some(verdict) {
         <Scores verdict={verdict}/>
       } else {
-        <p>{plates.brief(plate)}</p>
+        <p>{note.brief}</p>
       }
     </div>
     if inquest.is_match {
-      <p class="moral">{plates.moral(plate)}</p>
+      <p class="moral">{note.moral}</p>
       if desk.leaf.next() is some(next) {
         <button class="primary" on.click={desk.open(next)}>"On to the {next.title()}"</button>
       }
+      <SaveButton/>
       <Inspection/>
     } else {
       if inquest.verdict is not none {
         <Inspection/>
         <Suspects/>
       }
-      <details key={plate}>
+      <details>
         <summary>"Hint"</summary>
-        {plates.hint(plate)}
+        {note.hint}
       </details>
     }
   </section>

@@ -1,7 +1,7 @@
 // The row of plates to choose from.
 import icons { Icon }
 import widgets/tabs
-import ../rules/leaf { Leaf, book }
+import ../rules/leaf { Leaf }
 import ../rules/verdict { dust_of }
 import ../state/desk
 import ../state/progress
@@ -12,7 +12,7 @@ pub view Shelf() {
     <tabs.Tabs
       id="plates"
       aria-label="Plates"
-      items={book}
+      items={desk.leaves}
       selected={desk.leaf}
       on.select={desk.open(value)}
     >

@@ -3,6 +3,7 @@ import icons { Icon }
 import ../state/desk
 import ../state/outing
 import ./report { Inspection }
+import ./sharing { DareButton, SaveButton }
 
 pub view SketchNote() {
   <section class="request paper" aria-label="The sketchbook">
@@ -14,6 +15,10 @@ pub view SketchNote() {
     <button class="primary" on.click={desk.deal_surprise()}>
       <Icon name={icons.dices}/>"Surprise me"
     </button>
-    if outing.is_finished { <Inspection/> }
+    <DareButton key={desk.deck}/>
+    if outing.is_finished {
+      <SaveButton/>
+      <Inspection/>
+    }
   </section>
 }

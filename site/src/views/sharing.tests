@@ -1,0 +1,55 @@
+import test_tabs { css, open_tab, wait }
+import ../helpers { cards_shown, mend_triangle, open_card, open_leaf, pin_place, toggle_bans }
+
+with test_tabs
+
+test "a dare's link gives a friend a puzzle that the sender's cards solve" {
+  sender = open_tab("/")
+  open_leaf(sender, "Sketchbook")
+  sender.press_in("Pin A", "shift+down")
+  sender.click("Dare a friend to match it")
+  (_, query) = (sender.copied() else "").cut('?')
+
+  friend = open_tab("/?{query else ""}", browser: "friend")
+  expect friend.is_visible("The Dare") and pin_place(friend, "A") == "translate(500 150)"
+  expect cards_shown(friend).all(card => card.ends_with("1/2 of the way, no turn"))
+  friend.click("Skip to the end")
+  expect friend.is_visible("Not yet")
+
+  friend.type("Part of the way", "12")
+  friend.click("Same hop for all")
+  open_card(friend, "D")
+  friend.type("Part of the way", "2")
+  friend.type("Turn", "20")
+  friend.click("Skip to the end")
+  expect friend.is_visible("A match!")
+
+  // The friend's own sketchbook is as it was.
+  open_leaf(friend, "Sketchbook")
+  expect pin_place(friend, "A") == "translate(500 100)"
+}
+
+test "a sketch with a dead end isn't sent" {
+  tab = open_tab("/")
+  open_leaf(tab, "Sketchbook")
+  toggle_bans(tab, "A", ["A", "B", "C", "D"])
+  tab.click("Dare a friend to match it")
+  expect tab.has_text(css(".toast"), "One card is a dead end") and tab.copied() is none
+}
+
+test "a broken link says so, and opens the first plate" {
+  tab = open_tab("/?dare=000800460370")
+  expect tab.has_text(css(".toast"), "That link isn't a puzzle.") and tab.is_visible("The Triangle")
+  expect open_tab("/").count(css(".toast")) == 0
+}
+
+test "a matched picture can be saved" {
+  tab = open_tab("/")
+  mend_triangle(tab)
+  tab.click("Skip to the end")
+  tab.click("Save the picture")
+  wait(2s)
+  [file] = tab.downloads() else panic("there should be one download")
+  expect file.name == "flea-triangle.png" and file.body[1..4] == "PNG".bytes
+  expect file.body.size > 50_000
+}
