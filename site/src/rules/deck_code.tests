@@ -25,6 +25,16 @@ test "a damaged code isn't a deck" {
   }
 }
 
-test "no bytes make the parser panic" (bytes: List<u8>) {
-  if parse(codec.hex(bytes)) is some(deck) { expect deck.cards.size * card_bytes == bytes.size }
+test "a code with any one byte changed is refused, or else says just what it reads as" {
+  for at in 0..card_bytes {
+    for byte in 0..256 {
+      var bytes = codec.from_hex("01080503e801020087") else panic("it's hex")
+      bytes[at] = u8(byte)
+      deck = parse(codec.hex(bytes)) else continue
+
+      // The top bit of the bans stands for no card, and is dropped.
+      bytes[2] &= 127
+      expect write(deck) == codec.hex(bytes)
+    }
+  }
 }
