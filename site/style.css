@@ -81,3 +81,12 @@ body { background: none; }
   hgroup p { color: var(--pencil); font-size: 0.8rem; letter-spacing: 0.15em; text-transform: uppercase; }
   h2 { font-size: 1.5rem; font-style: italic; font-weight: 400; }
 }
+
+.on-desk {
+  border: 1px solid #ffffff38;
+  outline-color: var(--gold);
+  background: #ffffff10;
+  color: var(--desk-text);
+
+  &:hover:enabled { background: #ffffff24; }
+}

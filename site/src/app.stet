@@ -3,8 +3,10 @@ import site
 import widgets/tabs
 import widgets/toasts
 import ./state/desk
+import ./views/commands
 import ./views/controls { Controls }
 import ./views/hand { Hand }
+import ./views/help { Help }
 import ./views/request { Request }
 import ./views/sheet { Sheet }
 import ./views/shelf { Shelf }
@@ -23,12 +25,13 @@ task explain_broken_link {
 }
 
 view Page() {
-  <div class="page light">
+  <div class="page light" on.keydown={commands.press(event)}>
     <header class="masthead">
       <hgroup>
         <h1>"Instructions for a Flea"</h1>
         <p>"You write the cards. It picks at random."</p>
       </hgroup>
+      <Help/>
       <Shelf/>
     </header>
     <main>

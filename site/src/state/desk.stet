@@ -1,5 +1,6 @@
 // What's on the desk: the picture that's wanted, and the player's cards.
 import router
+import extra/undo { History }
 import ../rules/dare
 import ../rules/deck { Card, Deck, Letter }
 import ../rules/leaf { Leaf, book }
@@ -22,6 +23,11 @@ pub live target = if @leaf.puzzle() is some(puzzle) { Target.of(puzzle.answer) }
 
 pub var deck = cards_left_on(@leaf)
 
+pub var history = History<Deck>.new()
+
+// A drag makes many small changes, which are undone as one.
+var is_adjusting = false
+
 var chosen = Letter.a
 pub var shows_tracing = true
 
@@ -41,6 +47,8 @@ pub fn open(leaf: Leaf) {
   @leaf = leaf
   @deck = cards_left_on(leaf)
   @chosen = :a
+  @history.clear()
+  @is_adjusting = false
   outing.clear()
   progress.keep_open(leaf.id())
 }
@@ -49,17 +57,26 @@ pub fn select(letter: Letter) { @chosen = letter }
 
 pub fn set_tracing(is_shown: Bool) { @shows_tracing = is_shown }
 
-pub fn put_card(card: Card) { change(it => it.put(card)) }
+// Changes a card as part of a gesture, which lasts until `finish_adjusting`.
+pub fn adjust(card: Card) {
+  if @deck.card(card.letter) == some(card) { return }
+  if not @is_adjusting { @history.record(@deck) }
+  @is_adjusting = true
+  @deck.put(card)
+  deck_changed()
+}
+
+pub fn finish_adjusting() { @is_adjusting = false }
 
 pub fn move_pin(letter: Letter, pin: Pin) {
   card = @deck.card(letter) else return
-  put_card(Card { ..card, pin })
+  adjust(Card { ..card, pin })
 }
 
 pub fn set_allowed(next: Letter, is_allowed: Bool) {
   var card = copy @selected
   card.set_allowed(next, is_allowed)
-  put_card(card)
+  change(it => it.put(card))
 }
 
 pub fn copy_hop_to_all() { change(it => it.copy_hop(@selected)) }
@@ -76,13 +93,31 @@ pub fn deal_surprise() {
   change(it => it = copy surprise)
 }
 
-// Every change to the cards comes through here. The dust belongs to the cards that made it, so it's
-// swept away.
+pub fn deal_again() { change(it => it = @leaf.dealt()) }
+
+pub fn undo() {
+  finish_adjusting()
+  if @history.undo(edit @deck) { deck_changed() }
+}
+
+pub fn redo() {
+  finish_adjusting()
+  if @history.redo(edit @deck) { deck_changed() }
+}
+
+// Makes a change that's one step to undo.
 fn change(make_change: fn(edit Deck)) {
   var changed = copy @deck
   make_change(edit changed)
   if changed == @deck { return }
+  finish_adjusting()
+  @history.record(@deck)
   @deck = changed
+  deck_changed()
+}
+
+// The dust belongs to the cards that made it, so any change sweeps it away.
+fn deck_changed() {
   outing.clear()
   progress.keep_deck(@leaf.id(), @deck)
 }

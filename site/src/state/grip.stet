@@ -36,7 +36,9 @@ pub fn move(pointer: Int, to: Spot) {
 }
 
 pub fn let_go(pointer: Int) {
-  if held_by(pointer) is not none { @held = none }
+  if held_by(pointer) is none { return }
+  @held = none
+  desk.finish_adjusting()
 }
 
 fn held_by(pointer: Int) -> Grip? {

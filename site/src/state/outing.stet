@@ -23,11 +23,9 @@ pub live is_finished = @hops == hops_in_a_run
 // Whether the flea is going slowly enough that it's worth showing each choice.
 pub live is_followed = @motion != :running or pace.is_slow_enough_to_follow(@hops)
 
-pub fn play() {
-  if begin() { @motion = :running }
+pub fn play_or_pause() {
+  if @motion == :running { @motion = :still } else if begin() { @motion = :running }
 }
-
-pub fn pause() { @motion = :still }
 
 // A second press doesn't wait for the first hop to land.
 pub fn step() {
@@ -37,7 +35,7 @@ pub fn step() {
 }
 
 pub fn skip_to_end() {
-  if begin() { land(hops_in_a_run) }
+  if not @is_finished and begin() { land(hops_in_a_run) }
 }
 
 pub fn clear() {

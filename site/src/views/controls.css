@@ -6,16 +6,7 @@
   margin-top: 0.75rem;
 }
 
-button {
-  border: 1px solid #ffffff38;
-  background: #ffffff10;
-  color: var(--desk-text);
-}
-
-button:hover:enabled { background: #ffffff24; }
-button:focus-visible { outline-color: var(--gold); }
-
-.go { min-width: 9rem; border-color: var(--gold); background: var(--gold); color: #241a05; font-weight: 700; }
+.go { min-width: 9rem; border-color: var(--gold); background: var(--gold); color: #241a05; font-weight: 700; outline-color: white; }
 .go:hover:enabled { background: #ffd67d; }
 
 .stuck { margin-top: 0.5rem; color: #ffb4a8; text-align: center; }

@@ -8,11 +8,7 @@ pub view Controls() {
   live is_stuck = not desk.dead_ends.is_empty()
 
   <div class="controls">
-    <button
-      class="go"
-      disabled={@is_stuck}
-      on.click={if outing.motion == :running { outing.pause() } else { outing.play() }}
-    >
+    <button class="go" disabled={@is_stuck} on.click={outing.play_or_pause()}>
       if outing.motion == :running {
         <Icon name={icons.pause}/>
         "Pause"
@@ -24,10 +20,14 @@ pub view Controls() {
         if outing.run is none { "Let it hop" } else { "Carry on" }
       }
     </button>
-    <button disabled={@is_stuck or outing.is_finished} on.click={outing.step()}>
+    <button class="on-desk" disabled={@is_stuck or outing.is_finished} on.click={outing.step()}>
       <Icon name={icons.step_forward}/>"One hop"
     </button>
-    <button disabled={@is_stuck or outing.is_finished} on.click={outing.skip_to_end()}>
+    <button
+      class="on-desk"
+      disabled={@is_stuck or outing.is_finished}
+      on.click={outing.skip_to_end()}
+    >
       <Icon name={icons.fast_forward}/>"Skip to the end"
     </button>
   </div>

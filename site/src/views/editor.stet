@@ -8,12 +8,12 @@ import ../state/desk
 pub view Editor(card: Card) {
   fn set_stride(notch: Int) {
     stride = Stride.all.get(notch) else return
-    desk.put_card(Card { ..desk.selected, stride })
+    desk.adjust(Card { ..desk.selected, stride })
   }
 
   fn set_turn(degrees: Int) {
     turn = Turn.of(degrees) else return
-    desk.put_card(Card { ..desk.selected, turn })
+    desk.adjust(Card { ..desk.selected, turn })
   }
 
   <div class="editor paper" style.--ink={card.letter.ink}>
@@ -28,6 +28,7 @@ pub view Editor(card: Card) {
         max={Stride.all.size - 1}
         value={Int(card.stride)}
         on.input={set_stride(value)}
+        on.change={desk.finish_adjusting()}
       />
     </label>
     <label>
@@ -45,6 +46,7 @@ pub view Editor(card: Card) {
         step="5"
         value={Int(card.turn)}
         on.input={set_turn(value)}
+        on.change={desk.finish_adjusting()}
       />
     </label>
     <Successors card={card}/>

@@ -78,3 +78,6 @@
 }
 
 .add:hover { background: #ffffff12; color: var(--desk-text); }
+
+.revisions { display: flex; gap: 0.4rem; }
+.revisions > :last-child { margin-inline-start: auto; }

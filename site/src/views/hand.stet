@@ -30,8 +30,27 @@ pub view Hand() {
       }
     </div>
     <tabs.Panel id="cards"><Editor card={desk.selected}/></tabs.Panel>
+    <Revisions/>
     <TracingSwitch/>
   </section>
+}
+
+view Revisions() {
+  <div class="revisions">
+    <button class="on-desk small" disabled={not desk.history.can_undo()} on.click={desk.undo()}>
+      <Icon name={icons.undo_2}/>"Undo"
+    </button>
+    <button class="on-desk small" disabled={not desk.history.can_redo()} on.click={desk.redo()}>
+      <Icon name={icons.redo_2}/>"Redo"
+    </button>
+    <button
+      class="on-desk small"
+      disabled={desk.deck == desk.leaf.dealt()}
+      on.click={desk.deal_again()}
+    >
+      "Start over"
+    </button>
+  </div>
 }
 
 view Face(card: Card) {

@@ -1,4 +1,4 @@
-.shelf { max-width: 100%; }
+.shelf { max-width: 100%; margin-inline-start: auto; }
 .shelf :global([role="tablist"]) { gap: 0; margin: 0; padding: 0; border: 0; box-shadow: none; overflow-x: auto; }
 
 .shelf :global([role="tab"]) {

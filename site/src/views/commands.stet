@@ -1,0 +1,27 @@
+// The keyboard's shortcuts.
+import widgets/shortcuts { Command }
+import ../state/desk
+import ../state/outing
+
+pub type Action = play_or_pause | step | skip_to_end | undo | redo
+
+pub const all: List<Command<Action>> = [
+  Command { id: :play_or_pause, label: "Let it hop, or pause", keys: "h" },
+  Command { id: :step, label: "One hop", keys: "o" },
+  Command { id: :skip_to_end, label: "Skip to the end", keys: "s" },
+  Command { id: :undo, label: "Undo", keys: "mod+z" },
+  Command { id: :redo, label: "Redo", keys: "mod+shift+z" },
+]
+
+var listener = shortcuts.Listener()
+
+pub fn press(event: KeyEvent) {
+  pressed = @listener.press(event, all) else return
+  match pressed {
+    :play_or_pause => outing.play_or_pause()
+    :step => outing.step()
+    :skip_to_end => outing.skip_to_end()
+    :undo => desk.undo()
+    :redo => desk.redo()
+  }
+}

@@ -1,0 +1,72 @@
+import test_tabs { css, open_tab, role, wait }
+import ../helpers {
+  cards_shown, counts_shown, hops_shown, open_leaf, pin_place, sheet, toggle_bans,
+}
+
+with test_tabs
+
+test "a whole drag is one step to undo, and the next drag is another" {
+  tab = open_tab("/")
+  for (from, to) in [(800.0, 700.0), (700.0, 600.0)] {
+    tab.point_at(sheet(), from, 260.0)
+    tab.pointer_down()
+    tab.point_at(sheet(), 750.0, 400.0)
+    tab.point_at(sheet(), to, 260.0)
+    tab.pointer_up()
+  }
+
+  tab.click("Undo")
+  expect pin_place(tab, "C") == "translate(700 300)"
+  tab.press("ctrl+z")
+  expect pin_place(tab, "C") == "translate(800 300)" and tab.is_disabled("Undo")
+  tab.press("ctrl+shift+z")
+  expect pin_place(tab, "C") == "translate(700 300)"
+}
+
+test "starting over can be undone, which sweeps the dust and is saved" {
+  tab = open_tab("/")
+  dealt = cards_shown(tab)
+  tab.type("Turn", "90")
+  tab.type("Part of the way", "3")
+  tab.click("Start over")
+  expect cards_shown(tab) == dealt and tab.is_disabled("Start over")
+
+  tab.click("Skip to the end")
+  tab.click("Undo")
+  expect cards_shown(tab)[0] == "Card A: 1/4 of the way, 90° clockwise" and counts_shown(tab) == []
+  tab.click("Undo")
+  tab.reload()
+  expect cards_shown(tab)[0] == "Card A: 1/2 of the way, 90° clockwise"
+}
+
+test "undo never brings one plate's cards to another" {
+  tab = open_tab("/")
+  tab.click("Remove")
+  open_leaf(tab, "Lace")
+  tab.press("ctrl+z")
+  expect cards_shown(tab).size == 4 and tab.is_disabled("Undo")
+}
+
+test "the keys run the flea, but not past a dead end" {
+  tab = open_tab("/")
+  tab.press("o")
+  wait(1s)
+  expect hops_shown(tab) == 1
+  tab.press("h")
+  expect tab.is_visible("Pause")
+  tab.press("s")
+  expect hops_shown(tab) == 40_000
+
+  toggle_bans(tab, "A", ["A", "B", "C"])
+  for key in ["h", "o", "s"] { tab.press(key) }
+  wait(2s)
+  expect counts_shown(tab) == [] and tab.is_disabled("Let it hop")
+}
+
+test "the help opens and closes" {
+  tab = open_tab("/")
+  tab.click("How it works")
+  expect tab.has_text(role(:dialog), "Its first 40 hops are a warm-up.")
+  tab.press("escape")
+  expect tab.count(css("dialog")) == 0
+}

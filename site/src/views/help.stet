@@ -1,0 +1,46 @@
+// The button that explains the page.
+import icons { Icon }
+import widgets/dialog
+import widgets/shortcuts
+import ../rules/verdict { as_percent, hops_in_a_run, pass_mark, warm_up_hops }
+import ./commands
+
+pub view Help() {
+  var is_open = false
+
+  <button class="on-desk small" on.click={@is_open = true}>
+    <Icon name={icons.book_open}/>"How it works"
+  </button>
+  if @is_open {
+    <dialog.Dialog aria-label="How it works" class="help" on.close={@is_open = false}>
+      <h2>"How it works"</h2>
+      <p>
+        "The flea draws a card at random, hops as it says, and leaves a footprint in that card's "
+        "ink. It does so {hops_in_a_run.with_commas()} times. You can't steer it, but you can write "
+        "its cards."
+      </p>
+      <h3>"Why chance draws a picture"</h3>
+      <p>
+        "Every hop shrinks distances, so the flea soon forgets where it began. It's drawn onto the "
+        "one shape that's made of its own shrunken copies, a copy for each card. To match a plate, "
+        "find those copies in it. The tracing paper shows you one at a time."
+      </p>
+      <h3>"The small print"</h3>
+      <ul>
+        <li>"The flea never plays a card straight after one that forbids it."</li>
+        <li>
+          "Of the cards that it may play, it favors the gentle ones, whose copies are larger."
+        </li>
+        <li>"Its first {warm_up_hops} hops are a warm-up. They're counted, but not judged."</li>
+        <li>
+          "For a match, {as_percent(pass_mark)} of the footprints have to be on the target, and "
+          "{as_percent(pass_mark)} of the target has to be covered. Any cards that do that will do."
+        </li>
+      </ul>
+      <h3>"Keys"</h3>
+      <shortcuts.Sheet commands={commands.all}/>
+      <p>"The arrow keys move a pin that has the focus, and go further with Shift."</p>
+      <footer><button class="primary" on.click={@is_open = false}>"Close"</button></footer>
+    </dialog.Dialog>
+  }
+}
