@@ -62,6 +62,16 @@ pub fn Hop.carry(self, from: Spot) -> Spot {
   Spot { x: @pin.x + (@real * dx - @imaginary * dy), y: @pin.y + (@imaginary * dx + @real * dy) }
 }
 
+// Where a flea stood, if this hop took it to `to`.
+pub fn Hop.carry_back(self, to: Spot) -> Spot {
+  (dx, dy) = (to.x - @pin.x, to.y - @pin.y)
+  factor = @real * @real + @imaginary * @imaginary
+  Spot {
+    x: @pin.x + (@real * dx + @imaginary * dy) / factor,
+    y: @pin.y + (@real * dy - @imaginary * dx) / factor,
+  }
+}
+
 // Whether a spot is within fifty sheets of the origin. The flea never gets further than that.
 pub fn is_in_range(spot: Spot) -> Bool {
   spot.x.abs() <= 5e4 and spot.y.abs() <= 5e4 and spot.x * spot.x + spot.y * spot.y <= 2.5e9

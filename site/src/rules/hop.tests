@@ -36,3 +36,8 @@ test "distances shrink by just the stride" (pin: Pin, stride: Stride, turn: Turn
   apart = hop.carry(a.spot()).distance(hop.carry(b.spot()))
   expect apart.is_near((1.0 - stride.way) * a.spot().distance(b.spot()), 1e-6)
 }
+
+test "carrying back undoes a hop" (pin: Pin, stride: Stride, turn: Turn, from: Pin) {
+  hop = Hop(pin, stride, turn)
+  expect hop.carry_back(hop.carry(from.spot())).distance(from.spot()) < 1e-6
+}

@@ -23,6 +23,8 @@ pub fn Target.of(deck: Deck) -> Target? {
   Target { stencil: Stencil(spots, 1), spots: spots[..hops_in_a_run] }
 }
 
+pub fn Target.covers(self, spot: Spot) -> Bool { @stencil.covers(spot) }
+
 // What a deck draws in this many hops, less the warm-up. It's the same each time.
 pub fn dust_of(deck: Deck, hops: Size) -> List<Spot>? {
   var run = try Run.of(deck, 0)

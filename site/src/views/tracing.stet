@@ -1,7 +1,7 @@
-// Tracing paper, which shows where the open card would carry the whole target. A deck is right when
-// these copies, taken together, make up the target again. With no target, it shows a rough draft
-// of what the deck would draw.
+// Tracing paper, which shows where the open card would carry the target. With no target, it shows a
+// rough draft of what the deck would draw.
 import browser
+import ../rules/collage
 import ../rules/verdict { dust_of }
 import ../state/desk
 import ./paint
@@ -18,8 +18,8 @@ pub view Tracing() {
     pen = @mounted_pen else return
     paint.wipe(pen)
     if desk.target is some(target) {
-      (hop, ink) = (desk.selected.hop(), desk.selected.letter.ink)
-      paint.dots(pen, target.spots[..traced_spots].map(spot => hop.carry(spot)), ink, 2.0)
+      spots = collage.copy_by(desk.selected, desk.deck, target, traced_spots)
+      paint.dots(pen, spots, desk.selected.letter.ink, 2.0)
     } else if dust_of(desk.deck, traced_spots) is some(spots) {
       paint.dots(pen, spots, paint.black_ink, 2.0)
     }
@@ -50,7 +50,7 @@ pub view TracingSwitch() {
         if desk.target is none {
           "Shows a draft of what the flea would draw."
         } else {
-          "Shows where card {desk.selected.letter.label} would carry the whole picture."
+          "Shows where card {desk.selected.letter.label} would carry the picture."
         }
       </small>
     </span>
