@@ -52,9 +52,12 @@ body { background: none; }
 
 .desk {
   display: grid;
-  grid-template: "request stage hand" / minmax(0, 19fr) var(--sheet) minmax(0, 22fr);
+  grid-template:
+    "request stage hand" auto
+    "report  stage hand" 1fr
+    / minmax(0, 19fr) var(--sheet) minmax(0, 22fr);
   align-items: start;
-  gap: 1.25rem;
+  gap: 0 1.25rem;
 }
 
 .stage { grid-area: stage; }
@@ -77,7 +80,6 @@ body { background: none; }
 .request {
   grid-area: request;
 
-  hgroup { text-align: center; }
   hgroup p { color: var(--pencil); font-size: 0.8rem; letter-spacing: 0.15em; text-transform: uppercase; }
   h2 { font-size: 1.5rem; font-style: italic; font-weight: 400; }
 }
@@ -89,4 +91,27 @@ body { background: none; }
   color: var(--desk-text);
 
   &:hover:enabled { background: #ffffff24; }
+}
+
+@media (width < 68rem) {
+  .desk {
+    grid-template:
+      "request request" auto
+      "stage   hand" auto
+      "report  hand" 1fr
+      / minmax(0, 1fr) 20rem;
+  }
+
+  .request { margin-bottom: 0.9rem; }
+}
+
+@media (width < 46rem) {
+  .page { padding-inline: 0.75rem; }
+  .masthead { column-gap: 0.5rem; }
+  .masthead h1 { font-size: 1.45rem; }
+  .masthead hgroup p { font-size: 0.85rem; }
+
+  /* A miss's report goes below the cards, or a slider would jump as its first move cleared it. */
+  .desk { grid-template: "request" "stage" "hand" "report" / minmax(0, 1fr); }
+  .desk:has(.matched) { grid-template-areas: "request" "stage" "report" "hand"; }
 }

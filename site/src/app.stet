@@ -7,6 +7,7 @@ import ./views/commands
 import ./views/controls { Controls }
 import ./views/hand { Hand }
 import ./views/help { Help }
+import ./views/report { Report }
 import ./views/request { Request }
 import ./views/sheet { Sheet }
 import ./views/shelf { Shelf }
@@ -45,6 +46,7 @@ view Page() {
           <Sheet/>
           <Controls/>
         </section>
+        <Report/>
         <Hand/>
       </tabs.Panel>
     </main>

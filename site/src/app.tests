@@ -1,5 +1,5 @@
 import test_tabs { css, open_tab, wait }
-import ./helpers { hops_shown, tally_shown }
+import ./helpers { counts_shown, hops_shown, open_leaf, tally_shown }
 
 with test_tabs
 
@@ -46,4 +46,24 @@ test "hopping again starts from nothing" {
   expect hops_shown(tab) == 40_000 and tab.is_disabled("One hop")
   tab.click("Hop again")
   expect tally_shown(tab) == [0, 0, 0]
+}
+
+test "the page fits a phone, and the sheet stays put when the verdict comes" {
+  tab = open_tab("/")
+  tab.resize(360, 740)
+  open_leaf(tab, "Snowflake")
+  gap = tab.bounding_box(css(".sheet")).y - tab.bounding_box(css("h1")).y
+  tab.click("Skip to the end")
+  expect tab.is_visible("Not yet") and not tab.overflows_horizontally(css("html"))
+  expect (tab.bounding_box(css(".sheet")).y - tab.bounding_box(css("h1")).y).is_near(gap, 0.1)
+}
+
+test "no run of clicks and keys breaks the page or its tally" {
+  set_time_limit(3m)
+  tab = open_tab("/")
+  tab.set_frame_rate(4)
+  for _ in 0..30 {
+    tab.run_random_steps(4)
+    if tab.count(css(".tally b")) > 0 { expect counts_shown(tab).sum() == hops_shown(tab) }
+  }
 }

@@ -20,3 +20,9 @@
 
 .tally span { color: color-mix(in oklab, var(--ink) 45%, white); }
 .tally b { color: var(--desk-text); white-space: nowrap; }
+
+@media (width < 46rem) {
+  .controls { gap: 0.3rem; font-size: 0.9rem; }
+  .controls button { padding-inline: 0.5rem; font-size: inherit; }
+  .go { flex: 1; min-width: 0; }
+}

@@ -2,7 +2,7 @@
 h2, b { color: var(--ink); }
 label, legend { font-size: 1rem; font-weight: 400; }
 label { gap: 0.1rem; }
-input[type="range"] { width: 100%; --primary: var(--ink); --primary-text: var(--ink); }
+input[type="range"] { width: 100%; }
 
 fieldset { display: flex; flex-flow: row wrap; gap: 0.3rem; margin: 0; padding: 0; border: 0; }
 legend { margin-bottom: 0.35rem; padding: 0; }

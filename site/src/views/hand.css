@@ -1,4 +1,8 @@
-.hand { grid-area: hand; display: grid; gap: 0.9rem; }
+.hand { grid-area: hand; display: grid; gap: 0.75rem; }
+
+@media (width < 46rem) {
+  .hand { margin-top: 0.9rem; }
+}
 
 .cards {
   display: grid;

@@ -86,6 +86,8 @@ view Face(card: Card) {
       <span class="foot">"Dead end"</span>
     } else if @count is some(count) {
       <span class="foot count">{count.with_commas()}</span>
+    } else {
+      <span class="foot" aria-hidden="true">"–"</span>
     }
   </span>
 }

@@ -1,3 +1,6 @@
+.report { grid-area: report; }
+.paper { margin-top: 0.75rem; }
+
 .scores { display: grid; gap: 0.45rem; }
 h3 { color: var(--stray); font-size: 1.25rem; }
 h3.match { color: #1d7a4d; }

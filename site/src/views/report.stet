@@ -2,10 +2,45 @@
 import ../rules/deck { Letter }
 import ../rules/trail { Suspect }
 import ../rules/verdict { Verdict, as_percent, pass_mark, warm_up_hops }
+import ../state/desk
 import ../state/inquest
 import ../state/outing
+import ./sharing { SaveButton }
 
-pub view Scores(verdict: Verdict) {
+// The status is always there, so that a screen reader hears the verdict arrive.
+pub view Report() {
+  <div class="report">
+    <p class="sr-only" role="status">{@summary}</p>
+    if outing.is_finished {
+      <section class="paper" aria-label="The report">
+        if inquest.verdict is some(verdict) { <Scores verdict={verdict}/> }
+        if inquest.is_match { <Reward/> }
+        if inquest.is_match or inquest.verdict is none {
+          <SaveButton/>
+          <Inspection/>
+        } else {
+          <Inspection/>
+          <Suspects/>
+        }
+      </section>
+    }
+  </div>
+}
+
+live summary = match inquest.verdict {
+  some(verdict) if verdict.is_match() => "The dust matches the target."
+  some(verdict) => "No match. {as_percent(verdict.accuracy())} of the footprints are on the target."
+  none => ""
+}
+
+view Reward() {
+  if desk.leaf.note() is some(note) { <p class="moral">{note.moral}</p> }
+  if desk.leaf.next() is some(next) {
+    <button class="primary" on.click={desk.open(next)}>"On to the {next.title()}"</button>
+  }
+}
+
+view Scores(verdict: Verdict) {
   <div class="scores">
     <h3 class.match={verdict.is_match()}>
       if verdict.is_match() { "A match!" } else { "Not yet" }
@@ -32,7 +67,7 @@ view Score(label: Str, score: Int) {
   </p>
 }
 
-pub view Suspects() {
+view Suspects() {
   if not inquest.suspects.is_empty() {
     <div class="suspects">
       <h4>"Likeliest to stray"</h4>
@@ -59,7 +94,7 @@ view SuspectRow(suspect: Suspect) {
 }
 
 // The cards behind the footprint that's being looked into.
-pub view Inspection() {
+view Inspection() {
   live has_strays = not inquest.suspects.is_empty()
 
   <div class="inspection">

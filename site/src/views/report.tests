@@ -29,6 +29,7 @@ test "the right cards match, and each third of the triangle is in its card's ink
   mend_triangle(tab)
   tab.click("Skip to the end")
   expect tab.is_visible("A match!") and scores(tab) == [100.0, 100.0]
+  expect tab.has_text(css(".verdict"), "Matched")
   expect tab.has_text(css(".moral"), "Sierpiński") and not tab.is_visible("Next stray")
   expect has_ink(inks_near(tab, "#dust", 90.0, 871.0), 36, 73, 155)
   expect has_ink(inks_near(tab, "#dust", 910.0, 871.0), 29, 122, 77)

@@ -3,8 +3,6 @@ import ../rules/leaf { Note }
 import ../state/desk
 import ../state/inquest
 import ./paint { Engraving }
-import ./report { Inspection, Scores, Suspects }
-import ./sharing { SaveButton }
 
 pub view Request(note: Note) {
   <section
@@ -26,29 +24,10 @@ pub view Request(note: Note) {
         aria-label="The picture that's wanted"
       />
     }
-    <div class="finding" aria-live="polite">
-      if inquest.verdict is some(verdict) {
-        <Scores verdict={verdict}/>
-      } else {
-        <p>{note.brief}</p>
-      }
-    </div>
-    if inquest.is_match {
-      <p class="moral">{note.moral}</p>
-      if desk.leaf.next() is some(next) {
-        <button class="primary" on.click={desk.open(next)}>"On to the {next.title()}"</button>
-      }
-      <SaveButton/>
-      <Inspection/>
-    } else {
-      if inquest.verdict is not none {
-        <Inspection/>
-        <Suspects/>
-      }
-      <details>
-        <summary>"Hint"</summary>
-        {note.hint}
-      </details>
-    }
+    <p class="brief">{note.brief}</p>
+    <details>
+      <summary>"Hint"</summary>
+      {note.hint}
+    </details>
   </section>
 }

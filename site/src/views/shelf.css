@@ -27,16 +27,15 @@
   width: 3rem;
   height: 3rem;
   border-radius: 3px;
-  background: var(--paper);
+  background: var(--paper-edge);
   color: var(--black-ink);
   font-size: 1.4rem;
-  opacity: 0.7;
-  transition: opacity 0.15s;
+  transition: background 0.15s;
 }
 
 .stamp :global(canvas) { width: 100%; }
-.shelf :global(:hover) > .stamp { opacity: 1; }
-.shelf :global([aria-selected="true"]) .stamp { opacity: 1; box-shadow: 0 0 0 2px var(--gold); }
+.shelf :global(:hover) > .stamp { background: var(--paper); }
+.shelf :global([aria-selected="true"]) .stamp { background: var(--paper); box-shadow: 0 0 0 2px var(--gold); }
 .name { font-size: 0.8rem; line-height: 1.2; }
 
 .seal {

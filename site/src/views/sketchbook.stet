@@ -1,9 +1,7 @@
 // The note that takes the place of a request in the sketchbook.
 import icons { Icon }
 import ../state/desk
-import ../state/outing
-import ./report { Inspection }
-import ./sharing { DareButton, SaveButton }
+import ./sharing { DareButton }
 
 pub view SketchNote() {
   <section class="request paper" aria-label="The sketchbook">
@@ -16,9 +14,5 @@ pub view SketchNote() {
       <Icon name={icons.dices}/>"Surprise me"
     </button>
     <DareButton key={desk.deck}/>
-    if outing.is_finished {
-      <SaveButton/>
-      <Inspection/>
-    }
   </section>
 }

@@ -1,3 +1,3 @@
 .tracing { align-items: start; color: var(--desk-text); font-size: 1rem; }
-.tracing input { --primary: #b98616; --primary-text: #b98616; margin-top: 0.15rem; outline-color: var(--gold); }
+.tracing input { margin-top: 0.15rem; outline-color: var(--gold); }
 .tracing small { display: block; color: var(--desk-muted); font-size: 0.875rem; }
