@@ -93,3 +93,13 @@ test "cards can be added up to seven, and removed down to one" {
   for _ in 0..6 { tab.click("Remove") }
   expect cards_shown(tab).size == 1 and tab.is_disabled("Remove")
 }
+
+test "a card's diagram shows where it carries the sheet" {
+  tab = open_tab("/")
+  open_card(tab, "C")
+  tab.type("Turn", "90")
+
+  // The top left corner is (-800, -300) from pin C. Halved and turned, that's (150, -400).
+  points = tab.attribute(css("#card-c polygon"), "points")
+  expect points == some("950,-100 950,400 450,400 450,-100")
+}

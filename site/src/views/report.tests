@@ -91,6 +91,7 @@ test "accusing an ending picks out its strays, until it's pressed again" {
 }
 
 test "pointing at a footprint spells out its place, and a click keeps it" {
+  set_time_limit(2m)
   tab = open_tab("/")
   mend_triangle(tab)
   tab.click("Skip to the end")
@@ -98,6 +99,10 @@ test "pointing at a footprint spells out its place, and a click keeps it" {
   // This is in the top third, and in that one's left third, then the right, and then the top.
   tab.point_at(sheet(), 446.0, 440.0)
   expect trail_shown(tab) == ["C", "B", "A", "C"] and subject(tab).contains("on target")
+  for (name, place) in [("cx", 446.0), ("cy", 440.0)] {
+    expect (tab.attribute(css(".route .end"), name)?.to_float() else 0.0).is_near(place, 10.0)
+  }
+
   tab.hover("Hop again")
   expect trail_shown(tab) == []
 
