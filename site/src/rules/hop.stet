@@ -83,11 +83,10 @@ pub proof fn shrinks_distances(hop: Hop, a: Spot, b: Spot) {
   require is_in_range(a), is_in_range(b)
   claim hop.carry(a).squared_distance(hop.carry(b)) <= 0.82 * a.squared_distance(b) + 0.01
 
+  // Multiplying by a complex number multiplies each squared distance by its squared length.
   factor = hop.real * hop.real + hop.imaginary * hop.imaginary
   apart = a.squared_distance(b)
   prove (hop.carry(a).squared_distance(hop.carry(b)) - factor * apart).abs() <= 1e-3
-  prove apart >= 0.0
-  prove factor * apart <= 0.815 * apart + 1e-3
 }
 
 // No hop can throw the flea out of range, so the rule above holds wherever it goes.
@@ -95,6 +94,8 @@ pub proof fn stays_in_range(hop: Hop, from: Spot) {
   require is_in_range(from)
   claim is_in_range(hop.carry(from))
 
+  // This is the triangle inequality, by way of the pin. At the edge of the range, the hop takes off
+  // more than the detour adds.
   to = hop.carry(from)
   factor = hop.real * hop.real + hop.imaginary * hop.imaginary
   before = from.squared_distance(hop.pin)

@@ -42,7 +42,11 @@ pub view Sheet() {
     <Dust/>
     if outing.run is none and desk.shows_tracing { <Tracing/> }
     if inquest.verdict is not none {
-      <div class="verdict" aria-hidden="true"><span>if inquest.is_match { "Matched" } else { "Try again" }</span></div>
+      <div class="verdict" aria-hidden="true">
+        <span>
+          if inquest.is_match { "Matched" } else { "Try again" }
+        </span>
+      </div>
     }
     <svg
       viewBox="0 0 {sheet_size} {sheet_size}"
