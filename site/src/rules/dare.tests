@@ -26,6 +26,7 @@ test "a link can't ask for a turn that the slider skips" {
 }
 
 test "a friend gets the pins and nothing else" {
+  expect puzzle_for(Puzzle.of(:star).answer).pegs == Puzzle.of(:star).pegs
   expect puzzle_for(Puzzle.of(:star).answer).dealt == Puzzle.of(:star).dealt
   expect puzzle_for(Puzzle.of(:fern).answer).dealt.cards
     .all(it => it.stride == :half and it.turn == 0)

@@ -22,4 +22,8 @@ test "each hop leaves the flea, and a blot of the card's ink, half way to the pi
   }
 
   expect has_ink(inks_near(tab, "#dust", 620.0, 460.0), 168, 100, 0)
+
+  // A change to the card sweeps up an unfinished run too.
+  tab.type("Turn", "5")
+  expect inks_near(tab, "#dust", 620.0, 460.0) == []
 }

@@ -1,5 +1,7 @@
 import test_tabs { BrowserTab, css, open_tab }
-import ../helpers { has_ink, inks_near, mend_triangle, number_in, open_card, sheet, toggle_bans }
+import ../helpers {
+  counts_shown, has_ink, inks_near, mend_triangle, number_in, open_card, sheet, toggle_bans,
+}
 
 with test_tabs
 
@@ -65,7 +67,12 @@ test "strays are red, are counted, and name the card that made them" {
     expect number_in(part) * 100 >= number_in(whole else "") * 98
   }
 
-  (part, whole) = tab.texts(css(".share"))[0].cut_text(" of ")
+  // Between them, the four endings have all of F's footprints but those of the warm-up.
+  shares = tab.texts(css(".share"))
+  total = shares.sum(share => number_in(share.cut_text(" of ").1 else ""))
+  expect 0 <= counts_shown(tab)[3] - total <= 40 and shares.sum(share => number_in(share)) < total
+
+  (part, whole) = shares[0].cut_text(" of ")
   expect tab.texts(css(".pair"))[0] == "F then F" and some(part) == whole
 
   expect subject(tab).contains("a stray") and trail_shown(tab)[3] == "F"
@@ -117,11 +124,24 @@ test "the verdict and the dust go when a card changes, or the flea hops again" {
   tab = open_tab("/")
   tab.click("Skip to the end")
   expect tab.is_visible("Not yet") and tab.count(css(".route")) == 1
+  tab.click(css(".suspect:first-of-type"))
   tab.click("Hop again")
   expect not tab.is_visible("Not yet") and tab.count(css(".route")) == 0
 
   tab.click("Skip to the end")
+  expect tab.count(css(".suspect[aria-pressed=true]")) == 0
   expect inks_near(tab, "#dust", 500.0, 880.0) != []
   toggle_bans(tab, "A", ["A"])
   expect not tab.is_visible("Not yet") and inks_near(tab, "#dust", 500.0, 880.0) == []
+}
+
+test "the first footprint is a warm-up, with one card behind it" {
+  tab = open_tab("/")
+  tab.click("Remove")
+  tab.click("Remove")
+  tab.click("Skip to the end")
+
+  // That's half way from the flea's start to pin C.
+  tab.point_at(sheet(), 620.0, 460.0)
+  expect subject(tab) == "Footprint 1, a warm-up, came by" and trail_shown(tab) == ["C"]
 }
