@@ -30,11 +30,18 @@ pub type Run {
   claim @counts.size == @cards.size
   claim every card in 0..@cards.size { @counts[card] == @footprints.count(it => it.card == card) }
   claim @counts.sum() == @footprints.size
+  // Each footprint is where its card carries the one before.
+  claim every i in 0..@footprints.size { is_carried(@cards, @footprints, i) }
   // The flea stays where hops are proved to shrink distances.
   claim every print in @footprints { is_in_range(print.spot) }
 
 spec fn has_choice(cards: [Card], bans: [Letter]) -> Bool {
   any card in cards { not bans.has(card.letter) }
+}
+
+spec fn is_carried(cards: [Card], footprints: [Footprint], index: Int) -> Bool {
+  from = if index == 0 { start } else { footprints[index - 1].spot }
+  identical(footprints[index].spot, cards[footprints[index].card].hop().carry(from))
 }
 
 // Returns none if the deck has a dead end.
@@ -90,8 +97,26 @@ pub fn Run.hop(edit self) {
 
 pub fn Run.hop_until(edit self, hops: Size) {
   claim @footprints.size == max(hops, old @footprints.size)
+  claim identical(@cards, old @cards)
+  claim identical(@footprints[..old @footprints.size], old @footprints)
+
+  // The card that's shown as drawn is the one that's played.
+  claim if hops > old @footprints.size { @footprints[old @footprints.size].card == old @next }
+  claim if hops <= old @footprints.size { identical(self, old self) }
 
   while @footprints.size < hops { @hop() }
+}
+
+// Wherever else the flea might have stood, each hop that it made left it closer to where it would
+// then have landed. So the dust forgets where it began.
+pub proof fn every_hop_made_shrinks(run: Run, index: Size, other: Spot) {
+  require index < run.footprints.size, is_in_range(other)
+
+  spec print = run.footprints[index]
+  claim print.spot.squared_distance(run.cards[print.card].hop().carry(other))
+    <= 0.82 * run.spot_before(index).squared_distance(other) + 0.01
+
+  hop.shrinks_distances(run.cards[print.card].hop(), run.spot_before(index), other)
 }
 
 // A gentle hop makes a large copy of the picture, and needs more footprints to fill it. So a card

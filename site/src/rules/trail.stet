@@ -1,6 +1,6 @@
 // Working out how footprints came to be where they are.
 import ./deck { Card, Letter }
-import ./run { Run }
+import ./run { Run, start }
 import ./spot { Spot }
 
 pub const trail_length = 4
@@ -10,11 +10,16 @@ pub data Step { card: Card, from: Spot, to: Spot }
 // The last few hops that led to the footprint at `index`, oldest first.
 pub fn trail(run: Run, index: Size) -> List<Step> {
   require index < run.footprints.size
-  claim result.size == min(index + 1, trail_length)
+  claim result.size == min(index + 1, 4)
   claim every back in 0..result.size {
     identical(result[result.size - 1 - back].card, run.cards[run.footprints[index - back].card])
       and identical(result[result.size - 1 - back].to, run.footprints[index - back].spot)
   }
+
+  // The steps join up, from the start or an earlier footprint, and each is a hop of its card.
+  claim identical(result[0].from, if index < 4 { start } else { run.footprints[index - 4].spot })
+  claim every i in 1..result.size { identical(result[i].from, result[i - 1].to) }
+  claim every step in result { identical(step.to, step.card.hop().carry(step.from)) }
 
   size = min(index + 1, trail_length)
   List.filled_by(size, i => step_at(run, index + 1 - size + i))

@@ -1,6 +1,6 @@
 import ./deck { deck_with }
 import ./puzzle { Puzzle }
-import ./run { run_of, start }
+import ./run { run_of }
 import ./verdict { Target, warm_up_hops }
 
 test "replaying a trail's cards lands on its footprint" {
