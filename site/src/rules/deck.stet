@@ -38,7 +38,7 @@ pub type Deck { pub readonly cards: List<Card> }
   claim 1 <= @cards.size <= most_cards
   claim is_alphabetical(@cards)
 
-fn is_alphabetical(cards: [Card]) -> Bool {
+pub fn is_alphabetical(cards: [Card]) -> Bool {
   claim result == (every later in 0..cards.size {
     every earlier in 0..later { Int(cards[earlier].letter) < Int(cards[later].letter) }
   })

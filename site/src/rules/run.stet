@@ -1,6 +1,6 @@
 // One outing of the flea: the cards that it chose, and where each one put it.
 import random { Rng }
-import ./deck { Card, Deck, Letter }
+import ./deck { Card, Deck, Letter, is_alphabetical }
 import ./hop { is_in_range }
 import ./spot { Spot }
 
@@ -18,6 +18,8 @@ pub type Run {
   pub readonly next: Size,
   rng: Rng,
 }
+  // No two cards share a letter, so a count that's looked up by letter is that card's alone.
+  claim is_alphabetical(@cards)
   // The flea can never be stuck.
   claim every card in @cards { has_choice(@cards, card.bans) }
   // No card ever comes straight after one that bans it.
@@ -73,11 +75,25 @@ pub fn Run.next_card(self) -> read Card { @cards[@next] }
 
 // Whether the flea's last card kept it from drawing this one next.
 pub fn Run.is_barred(self, letter: Letter) -> Bool {
+  claim result == (@footprints.last() is some(last) and @cards[last.card].bans.has(letter))
+  claim if result { letter != @cards[@next].letter }
+
   @footprints.last() is some(last) and not @cards[last.card].allows(letter)
 }
 
+// The count that's shown on the card with this letter.
 pub fn Run.count_of(self, letter: Letter) -> Int {
+  claim result == @footprints.count(print => @cards[print.card].letter == letter)
+  claim every at, card in @cards {
+    if card.letter == letter { result == @counts[at] }
+  }
+
   if @cards.find_where(card => card.letter == letter) is some(at) { @counts[at] } else { 0 }
+}
+
+// The counts on the cards add up exactly to the hops made.
+pub proof fn shown_counts_add_up(run: Run) {
+  claim run.cards.sum(card => run.count_of(card.letter)) == run.hops()
 }
 
 pub fn Run.hop(edit self) {
@@ -101,7 +117,10 @@ pub fn Run.hop_until(edit self, hops: Size) {
   claim identical(@footprints[..old @footprints.size], old @footprints)
 
   // The card that's shown as drawn is the one that's played.
-  claim if hops > old @footprints.size { @footprints[old @footprints.size].card == old @next }
+  claim if hops > old @footprints.size {
+    identical(@cards[@footprints[old @footprints.size].card], old @next_card())
+  }
+
   claim if hops <= old @footprints.size { identical(self, old self) }
 
   while @footprints.size < hops { @hop() }

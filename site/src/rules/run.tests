@@ -59,3 +59,19 @@ test "a seed repeats its run, and another seed doesn't" {
   expect run_of(deck, 50, seed: 7).footprints == run_of(deck, 50, seed: 7).footprints
   expect run_of(deck, 50, seed: 7).footprints != run_of(deck, 50, seed: 8).footprints
 }
+
+test "a count goes by the card's letter, and not by its place in the deck" {
+  // B is gone, and A and C can only be followed by D, which can only be followed by itself.
+  var deck = deck_with([[:a, :c], [], [:a, :c], [:a, :c]])
+  deck.remove(:b)
+  run = run_of(deck, 100)
+  expect run.count_of(:d) >= 99 and run.count_of(:b) == 0
+  expect run.count_of(:a) + run.count_of(:c) + run.count_of(:d) == 100
+}
+
+test "a run comes out the same however its hops are split among frames" (frames: List<u8>) {
+  deck = deck_with([[:b], [], [:c]])
+  var run = run_of(deck, 0)
+  for hops in frames { run.hop_until(run.hops() + hops) }
+  expect run.footprints == run_of(deck, frames.sum(hops => Int(hops))).footprints
+}
