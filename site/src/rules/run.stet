@@ -1,6 +1,7 @@
 // One outing of the flea: the cards that it chose, and where each one put it.
 import random { Rng }
-import ./deck { Card, Deck, Letter, is_alphabetical }
+import ./deck { Card, Deck, Letter, is_alphabetical, most_cards }
+import ./draw { choose, has_choice }
 import ./hop { is_in_range }
 import ./spot { Spot }
 
@@ -19,7 +20,7 @@ pub type Run {
   rng: Rng,
 }
   // No two cards share a letter, so a count that's looked up by letter is that card's alone.
-  claim is_alphabetical(@cards)
+  claim is_alphabetical(@cards) and @cards.size <= most_cards
   // The flea can never be stuck.
   claim every card in @cards { has_choice(@cards, card.bans) }
   // No card ever comes straight after one that bans it.
@@ -36,10 +37,6 @@ pub type Run {
   claim every i in 0..@footprints.size { is_carried(@cards, @footprints, i) }
   // The flea stays where hops are proved to shrink distances.
   claim every print in @footprints { is_in_range(print.spot) }
-
-spec fn has_choice(cards: [Card], bans: [Letter]) -> Bool {
-  any card in cards { not bans.has(card.letter) }
-}
 
 spec fn is_carried(cards: [Card], footprints: [Footprint], index: Int) -> Bool {
   from = if index == 0 { start } else { footprints[index - 1].spot }
@@ -112,6 +109,7 @@ pub fn Run.hop(edit self) {
 }
 
 pub fn Run.hop_until(edit self, hops: Size) {
+  claim never panics
   claim @footprints.size == max(hops, old @footprints.size)
   claim identical(@cards, old @cards)
   claim identical(@footprints[..old @footprints.size], old @footprints)
@@ -136,28 +134,4 @@ pub proof fn every_hop_made_shrinks(run: Run, index: Size, other: Spot) {
     <= 0.82 * run.spot_before(index).squared_distance(other) + 0.01
 
   hop.shrinks_distances(run.cards[print.card].hop(), run.spot_before(index), other)
-}
-
-// A gentle hop makes a large copy of the picture, and needs more footprints to fill it. So a card
-// is drawn in proportion to its copy's area, or a fern would never grow its tip. The floor keeps
-// the boldest cards from being forgotten.
-pub fn weight(card: Card) -> Int {
-  claim 30 <= result <= 1000
-
-  (1000.0 * card.stride.scale() * card.stride.scale()).round().to_int_clamped(30, 1000)
-}
-
-// Draws one of the cards that aren't banned, and returns its position.
-fn choose(cards: [Card], bans: [Letter], edit rng: Rng) -> Size {
-  proved require has_choice(cards, bans)
-  claim result < cards.size and not bans.has(cards[result].letter)
-
-  tickets = cards.map(card => if bans.has(card.letter) { 0 } else { weight(card) })
-  var ticket = rng.below(tickets.sum())
-  for at, held in tickets {
-    if ticket < held { return at }
-    ticket -= held
-  }
-
-  panic("every ticket belongs to a card")
 }
