@@ -39,11 +39,17 @@ fn settled_spots(run: Run) -> List<Spot> {
 // `strays` has the indexes of the footprints that are off the target, and `missed` has the spots of
 // the target that no footprint came near. They're out of `judged` and `wanted`.
 pub data Verdict { strays: List<Size>, judged: Size, missed: List<Spot>, wanted: Size }
+  where strays.size <= judged and missed.size <= wanted
 
 pub fn Target.judge(self, run: Run) -> Verdict {
   claim every i in 0..run.footprints.size {
-    result.strays.has(i) == (i >= warm_up_hops and not @stencil.covers(run.footprints[i].spot))
+    result.strays.has(i) == (i >= 40 and not @covers(run.footprints[i].spot))
   }
+
+  // Each stray is a footprint, and is listed once, in order.
+  claim every i in result.strays { i < run.footprints.size }
+  claim every i in 1..result.strays.size { result.strays[i - 1] < result.strays[i] }
+  claim result.judged == max(run.footprints.size - 40, 0) and result.wanted == @spots.size
 
   var strays = List<Size>()
   for i, print in run.footprints {
@@ -59,12 +65,36 @@ pub fn Target.judge(self, run: Run) -> Verdict {
 }
 
 // The thousandths of the footprints that are on the target.
-pub fn Verdict.accuracy(self) -> Int { thousandths(@judged - @strays.size, @judged) }
+pub fn Verdict.accuracy(self) -> Int {
+  claim is_score(result, @strays.size, @judged)
+
+  thousandths(@judged - @strays.size, @judged)
+}
 
 // The thousandths of the target that have a footprint on them.
-pub fn Verdict.coverage(self) -> Int { thousandths(@wanted - @missed.size, @wanted) }
+pub fn Verdict.coverage(self) -> Int {
+  claim is_score(result, @missed.size, @wanted)
 
-pub fn Verdict.is_match(self) -> Bool { @accuracy() >= pass_mark and @coverage() >= pass_mark }
+  thousandths(@wanted - @missed.size, @wanted)
+}
+
+// A score is the thousandths that are right, rounded down. It's full only if nothing is wrong.
+spec fn is_score(score: Int, wrong: Int, whole: Int) -> Bool {
+  if whole == 0 { return score == 0 }
+  score * whole <= 1000 * (whole - wrong) < (score + 1) * whole and (score == 1000) == (wrong == 0)
+}
+
+pub fn Verdict.is_match(self) -> Bool {
+  // At most one footprint in 200 strays, and at most one spot in 200 is missed. The number is
+  // written out, so that it checks the pass mark.
+  claim result
+    == (@judged > 0
+      and 200 * @strays.size <= @judged
+      and @wanted > 0
+      and 200 * @missed.size <= @wanted)
+
+  @accuracy() >= pass_mark and @coverage() >= pass_mark
+}
 
 // This rounds down, so that a score is never 100% while anything is wrong.
 fn thousandths(part: Int, whole: Size) -> Int {

@@ -43,3 +43,34 @@ test "scores round down, and 99.5% is enough" {
   expect Verdict { ..one_off, judged: 200 }.is_match()
   expect not Verdict { ..one_off, judged: 199 }.is_match()
 }
+
+test "one gap in 200 is a match, and any more isn't" {
+  gaps = List.filled(200, Spot { x: 0.0, y: 0.0 })
+  enough = Verdict { strays: [], judged: 39_960, missed: gaps, wanted: 40_000 }
+  expect as_percent(enough.coverage()) == "99.5%" and enough.is_match()
+
+  short = Verdict { ..enough, missed: gaps + [gaps[0]] }
+  expect as_percent(short.coverage()) == "99.4%" and not short.is_match()
+}
+
+test "a line that stops just short of its end has no strays, but isn't a match" {
+  // The footprints reach to 891, so 9 units in 800 are bare.
+  verdict = judged(across(100, 884), across(100, 900), hops: hops_in_a_run)
+  expect verdict.accuracy() == 1000 and 986 <= verdict.coverage() <= 990
+  expect not verdict.is_match()
+}
+
+test "a line that runs just past its end covers it all, but isn't a match" {
+  // The target reaches to 903, so 9 units in 812 stray.
+  verdict = judged(across(100, 912), across(100, 900), hops: hops_in_a_run)
+  expect verdict.coverage() == 1000 and 986 <= verdict.accuracy() <= 990
+  expect not verdict.is_match()
+}
+
+test as_percent {
+  0    => "0%"
+  7    => "0.7%"
+  990  => "99%"
+  995  => "99.5%"
+  1000 => "100%"
+}
