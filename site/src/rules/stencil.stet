@@ -15,11 +15,22 @@ pub type Stencil { cells: List<Bool> }
   claim @cells.size == cells_across * cells_across
 
 pub fn Stencil.new(spots: [Spot], reach: Reach) -> Stencil {
+  claim every probe: Spot { result.covers(probe) == is_close_to_any(probe, spots, reach) }
+
   var cells = List.filled(cells_across * cells_across, false)
-  for spot in spots {
+  for at, spot in spots {
+    invariant cells.size == cells_across * cells_across
+    invariant every cell in 0..cells.size {
+      cells[cell] == (any done in spots[..at] { reaches(done, cell, reach) })
+    }
+
     middle = cell_of(spot) else continue
-    for row in -reach..=reach {
-      for column in -reach..=reach { cells[middle + row * cells_across + column] = true }
+    mark_around(edit cells, middle, reach)
+  }
+
+  prove every probe: Spot {
+    if cell_of(probe) is some(cell) {
+      every spot in spots { reaches(spot, cell, reach) == are_close(probe, spot, reach) }
     }
   }
 
@@ -31,8 +42,86 @@ pub fn Stencil.new(spots: [Spot], reach: Reach) -> Stencil {
 pub fn Stencil.covers(self, spot: Spot) -> Bool { cell_of(spot) is some(cell) and @cells[cell] }
 
 fn cell_of(spot: Spot) -> Int? {
+  claim (result is none) == not spot.is_on_sheet()
+  claim if result is some(cell) {
+    is_inner(cell)
+      and column_of(cell) == square_of(spot.x) + margin
+      and row_of(cell) == square_of(spot.y) + margin
+  }
+
   if not spot.is_on_sheet() { return none }
+  prove 0.0 <= (spot.x / 3.0).floor() <= 333.0
+  prove 0.0 <= (spot.y / 3.0).floor() <= 333.0
   column = (spot.x / F64(cell_size)).floor().to_int_clamped() + margin
   row = (spot.y / F64(cell_size)).floor().to_int_clamped() + margin
   row * cells_across + column
+}
+
+fn mark_around(edit cells: [Bool], middle: Int, reach: Reach) {
+  proved require cells.size == cells_across * cells_across and is_inner(middle)
+  claim every cell in 0..cells.size {
+    cells[cell] == ((old cells)[cell] or is_around(cell, middle, reach))
+  }
+
+  for row in -reach..reach + 1 {
+    invariant every cell in 0..cells.size {
+      cells[cell]
+        == ((old cells)[cell]
+          or (is_around(cell, middle, reach) and row_of(cell) < row_of(middle) + row))
+    }
+
+    for column in -reach..reach + 1 {
+      invariant every cell in 0..cells.size {
+        cells[cell]
+          == ((old cells)[cell]
+            or (is_around(cell, middle, reach) and cell < middle + row * cells_across + column))
+      }
+
+      cells[middle + row * cells_across + column] = true
+    }
+  }
+}
+
+spec fn row_of(cell: Int) -> Int { cell / cells_across }
+
+spec fn column_of(cell: Int) -> Int { cell % cells_across }
+
+// Whether a cell is clear of the margins.
+spec fn is_inner(cell: Int) -> Bool {
+  margin <= row_of(cell) < cells_across - margin
+    and margin <= column_of(cell) < cells_across - margin
+}
+
+spec fn is_around(cell: Int, middle: Int, reach: Int) -> Bool {
+  (row_of(cell) - row_of(middle)).abs() <= reach
+    and (column_of(cell) - column_of(middle)).abs() <= reach
+}
+
+spec fn reaches(spot: Spot, cell: Int, reach: Int) -> Bool {
+  cell_of(spot) is some(middle) and is_around(cell, middle, reach)
+}
+
+// Which square of 3 units a coordinate is in.
+spec fn square_of(coordinate: F64) -> Int { (coordinate / 3.0).floor().to_int_clamped() }
+
+// This is what a stencil means by close, without its grid.
+pub spec fn are_close(a: Spot, b: Spot, reach: Int) -> Bool {
+  a.is_on_sheet()
+    and b.is_on_sheet()
+    and (square_of(a.x) - square_of(b.x)).abs() <= reach
+    and (square_of(a.y) - square_of(b.y)).abs() <= reach
+}
+
+pub spec fn is_close_to_any(probe: Spot, spots: [Spot], reach: Int) -> Bool {
+  any spot in spots { are_close(probe, spot, reach) }
+}
+
+// Spots that are `reach` squares apart or less, both across and down, are close. Those that are a
+// whole square further either way aren't. The millionth of a unit is for rounding.
+pub proof fn closeness_is_distance(a: Spot, b: Spot, reach: Reach) {
+  require a.is_on_sheet(), b.is_on_sheet()
+
+  spec gap = max((a.x - b.x).abs(), (a.y - b.y).abs())
+  claim if gap <= 3.0 * F64(reach) - 1e-6 { are_close(a, b, reach) }
+  claim if gap >= 3.0 * F64(reach + 1) + 1e-6 { not are_close(a, b, reach) }
 }

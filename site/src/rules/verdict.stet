@@ -2,7 +2,7 @@
 import ./deck { Deck }
 import ./run { Run }
 import ./spot { Spot }
-import ./stencil { Stencil }
+import ./stencil { Stencil, is_close_to_any }
 
 pub const hops_in_a_run = 40_000
 
@@ -18,6 +18,15 @@ pub type Target { pub readonly spots: List<Spot>, stencil: Stencil }
 
 // Returns none if the deck has a dead end.
 pub fn Target.of(deck: Deck) -> Target? {
+  claim (result is none) == not deck.dead_ends().is_empty()
+
+  // It shows 40,000 of that flea's footprints, and covers just what's within one square of any.
+  claim if result is some(target) {
+    dust_of(deck, 160_000) is some(dust)
+      and identical(target.spots, dust[..40_000])
+      and (every probe: Spot { target.covers(probe) == is_close_to_any(probe, dust, 1) })
+  }
+
   // The other flea hops for longer, so that it finds the rare corners that ours might.
   spots = try dust_of(deck, 4 * hops_in_a_run)
   Target { stencil: Stencil(spots, 1), spots: spots[..hops_in_a_run] }
@@ -27,12 +36,18 @@ pub fn Target.covers(self, spot: Spot) -> Bool { @stencil.covers(spot) }
 
 // What a deck draws in this many hops, less the warm-up. It's the same each time.
 pub fn dust_of(deck: Deck, hops: Size) -> List<Spot>? {
+  claim (result is none) == not deck.dead_ends().is_empty()
+  claim if result is some(spots) { spots.size == max(hops - 40, 0) }
+
   var run = try Run.of(deck, 0)
   run.hop_until(hops)
   settled_spots(run)
 }
 
 fn settled_spots(run: Run) -> List<Spot> {
+  claim result.size == max(run.footprints.size - 40, 0)
+  claim every i, spot in result { identical(spot, run.footprints[i + 40].spot) }
+
   run.footprints[min(warm_up_hops, run.hops())..].map(print => print.spot)
 }
 
@@ -51,6 +66,13 @@ pub fn Target.judge(self, run: Run) -> Verdict {
   claim every i in 1..result.strays.size { result.strays[i - 1] < result.strays[i] }
   claim result.judged == max(run.footprints.size - 40, 0) and result.wanted == @spots.size
 
+  // The gaps are the target's spots that have no judged footprint within two squares.
+  spec dust = settled_spots(run)
+  claim result.missed.size == @spots.count(spot => not is_close_to_any(spot, dust, 2))
+  claim every spot in result.missed {
+    not is_close_to_any(spot, dust, 2) and (any wanted in @spots { identical(wanted, spot) })
+  }
+
   var strays = List<Size>()
   for i, print in run.footprints {
     if i >= warm_up_hops and not @stencil.covers(print.spot) { strays.push(i) }
@@ -60,6 +82,7 @@ pub fn Target.judge(self, run: Run) -> Verdict {
 
   // Our dust is thinner than the target's, so each footprint is allowed to reach further.
   inked = Stencil(settled, 2)
+  prove every spot in @spots { inked.covers(spot) == is_close_to_any(spot, dust, 2) }
   missed = @spots.filter(spot => not inked.covers(spot))
   Verdict { strays, judged: settled.size, missed, wanted: @spots.size }
 }
