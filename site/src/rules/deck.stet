@@ -1,6 +1,6 @@
 // The hop cards, and which of them may follow which.
 import ./hop { Hop, Stride, Turn }
-import ./spot { Pin }
+import ./spot { Pin, Spot }
 
 // A card keeps its letter and its ink when others come and go. Red is left for stray footprints.
 pub table Letter | label: Str | ink: Literal {
@@ -25,6 +25,30 @@ pub data Card {
 }
 
 pub fn Card.hop(self) -> Hop { Hop(@pin, @stride, @turn) }
+
+// A card leaves the flea just as far from its pin as it says, whatever its turn. These distances
+// are squared, and the slack is for rounding.
+pub proof fn goes_its_stride(card: Card, from: Spot) {
+  require hop.is_in_range(from)
+
+  spec before = from.squared_distance(card.hop().pin)
+  spec after = card.hop().carry(from).squared_distance(card.hop().pin)
+  spec left = 1.0 - card.stride.way
+  claim card.hop().pin == card.pin.spot()
+  claim (after - left * left * before).abs() <= 3e-6 * before + 0.01
+
+  leap = card.hop()
+  factor = leap.real * leap.real + leap.imaginary * leap.imaginary
+  prove 0.0 <= before <= 1e10 and 0.0 <= after <= 1e11
+  prove (after - factor * before).abs() <= 1e-3
+  swap_factor(before, after, factor, left * left)
+}
+
+proof fn swap_factor(before: F64, after: F64, factor: F64, other: F64) {
+  require 0.0 <= before <= 1e10, 0.0 <= after <= 1e11, 0.0 <= factor <= 1.0, 0.0 <= other <= 1.0
+  require (after - factor * before).abs() <= 1e-3, (factor - other).abs() <= 2e-6
+  claim (after - other * before).abs() <= 3e-6 * before + 0.01
+}
 
 pub fn Card.allows(self, next: Letter) -> Bool { not @bans.has(next) }
 

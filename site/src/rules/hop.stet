@@ -30,9 +30,9 @@ pub fn Stride.scale(self) -> F64 { 1.0 - @way }
 pub type Turn = Int where -180 <= it <= 180
 
 // The prover can't see inside sin and cos. So each whole degree is worked out when the page is
-// built, and is checked then not to stretch anything.
+// built, and is checked then neither to stretch nor to shrink anything.
 data Heading { cos: F64, sin: F64 }
-  where cos.abs() <= 1.0 and sin.abs() <= 1.0 and cos * cos + sin * sin <= 1.000001
+  where cos.abs() <= 1.0 and sin.abs() <= 1.0 and 0.999999 <= cos * cos + sin * sin <= 1.000001
 
 const headings: List<Heading> = List.filled_by(360, degrees => {
   angle = F64(degrees).to_radians()
@@ -46,6 +46,12 @@ pub type Hop { pub readonly pin: Spot, pub readonly real: F64, pub readonly imag
   claim @real * @real + @imaginary * @imaginary <= 0.811
 
 pub fn Hop.new(pin: Pin, stride: Stride, turn: Turn) -> Hop {
+  // It's about that pin, and leaves just the part of the way that its stride doesn't go.
+  spec left = 1.0 - stride.way
+  claim result.pin.x == F64(pin.x) and result.pin.y == F64(pin.y)
+  claim (result.real * result.real + result.imaginary * result.imaginary - left * left).abs()
+    <= 2e-6
+
   heading = headings[turn.floor_mod(360)]
   scale = stride.scale()
   (real, imaginary) = (scale * heading.cos, scale * heading.sin)
