@@ -53,6 +53,10 @@ proof fn swap_factor(before: F64, after: F64, factor: F64, other: F64) {
 pub fn Card.allows(self, next: Letter) -> Bool { not @bans.has(next) }
 
 pub fn Card.set_allowed(edit self, next: Letter, is_allowed: Bool) {
+  claim @bans.has(next) == not is_allowed
+  claim every other: Letter { other == next or @bans.has(other) == (old @bans).has(other) }
+  claim identical(self, Card { ..old self, bans: @bans })
+
   @bans =
     Letter.all.filter(letter => if letter == next { not is_allowed } else { @bans.has(letter) })
 }
@@ -78,11 +82,20 @@ pub fn is_alphabetical(cards: [Card]) -> Bool {
 
 // Returns none if there are no cards, or their letters are repeated or out of order.
 pub fn Deck.of(take cards: List<Card>) -> Deck? {
+  claim (result is not none) == (1 <= (old cards).size <= 7 and is_alphabetical(old cards))
+  claim if result is some(deck) { identical(deck.cards, old cards) }
+
   if not (1 <= cards.size <= most_cards and is_alphabetical(cards)) { return none }
   Deck { cards }
 }
 
 pub fn Deck.card(self, letter: Letter) -> Card? {
+  claim every card in @cards {
+    if card.letter == letter { identical(result, some(card)) }
+  }
+
+  claim (result is none) == (every card in @cards { card.letter != letter })
+
   @cards.first_where(card => card.letter == letter)
 }
 
@@ -101,18 +114,36 @@ pub fn Deck.dead_ends(self) -> List<Card> {
 
 // Replaces the card that has the same letter, if there is one.
 pub fn Deck.put(edit self, take card: Card) {
+  claim @cards.size == old @cards.size
+  claim every at, before in old @cards {
+    identical(@cards[at], if before.letter == (old card).letter { old card } else { before })
+  }
+
   at = @cards.find_where(other => other.letter == card.letter) else return
   @cards[at] = card
 }
 
 // Gives every card the stride and the turn of `model`.
 pub fn Deck.copy_hop(edit self, model: Card) {
+  claim @cards.size == old @cards.size
+  claim every at, before in old @cards {
+    identical(@cards[at], Card { ..before, stride: model.stride, turn: model.turn })
+  }
+
   @cards = @cards.map(card => Card { ..card, stride: model.stride, turn: model.turn })
 }
 
 // Adds a card that hops like `model` toward another pin. Returns its letter, or none if the deck is
 // full.
 pub fn Deck.add(edit self, model: Card, pin: Pin) -> Letter? {
+  claim (result is none) == (old @cards.size == 7)
+  claim if result is none { identical(self, old self) }
+  claim every card in old @cards { @cards.has(card) }
+  claim if result is some(added) {
+    @cards.size == old @cards.size + 1
+      and @cards.has(Card { letter: added, pin, stride: model.stride, turn: model.turn })
+  }
+
   letter = try Letter.all.first_where(letter => @card(letter) is none)
   var cards = @cards + [Card { letter, pin, stride: model.stride, turn: model.turn }]
   cards.sort_by(card => Int(card.letter))
@@ -123,7 +154,26 @@ pub fn Deck.add(edit self, model: Card, pin: Pin) -> Letter? {
 // Removes a card unless it's the only one. Bans on it go too, so that a later card with the same
 // letter starts out allowed.
 pub fn Deck.remove(edit self, letter: Letter) {
+  spec is_only_card = old @cards.size == 1 and old @cards[0].letter == letter
+  claim if is_only_card {
+    identical(self, old self)
+  } else {
+    every card in @cards { card.letter != letter and not card.bans.has(letter) }
+  }
+
+  claim is_only_card or @cards.size == old @cards.count(card => card.letter != letter)
+  claim every before in old @cards {
+    before.letter == letter or (any card in @cards { is_same_but_for_ban(card, before, letter) })
+  }
+
   var cards = @cards.filter(card => card.letter != letter)
   for edit card in cards { card.set_allowed(letter, true) }
   self = Deck.of(cards) else return
+}
+
+spec fn is_same_but_for_ban(card: Card, before: Card, banned: Letter) -> Bool {
+  identical(card, Card { ..before, bans: card.bans })
+    and (every other: Letter {
+      other == banned or card.bans.has(other) == before.bans.has(other)
+    })
 }
