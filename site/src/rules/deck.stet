@@ -112,6 +112,19 @@ pub fn Deck.dead_ends(self) -> List<Card> {
   @cards.filter(card => not @cards.any(next => card.allows(next.letter)))
 }
 
+// The letters to flag.
+pub fn Deck.dead_end_letters(self) -> List<Letter> {
+  claim every card in @cards {
+    result.has(card.letter) == (every next in @cards { card.bans.has(next.letter) })
+  }
+
+  claim every letter in result {
+    any card in @cards { card.letter == letter }
+  }
+
+  @dead_ends().map(card => card.letter)
+}
+
 // Replaces the card that has the same letter, if there is one.
 pub fn Deck.put(edit self, take card: Card) {
   claim @cards.size == old @cards.size

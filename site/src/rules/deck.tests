@@ -14,19 +14,18 @@ pub fn deck_with(bans: [List<Letter>]) -> Deck {
   Deck.of(cards) else panic("a deck has one to seven cards")
 }
 
-fn dead_letters(deck: Deck) -> List<Letter> { deck.dead_ends().map(card => card.letter) }
-
 test "a card is a dead end only if it bans every card, itself included" {
-  expect dead_letters(deck_with([[:a, :b], [:a]])) == [:a]
-  expect dead_letters(deck_with([[:b], [:a]])) == []
-  expect dead_letters(deck_with([[:a]])) == [:a]
+  expect deck_with([[:a, :b], [:a]]).dead_end_letters() == [:a]
+  expect deck_with([[:b], [:a]]).dead_end_letters() == []
+  expect deck_with([[:a]]).dead_end_letters() == [:a]
+  expect deck_with([[:a, :b, :c], [:b], [:a, :b, :c]]).dead_end_letters() == [:a, :c]
 }
 
 test "removing a card's only successor makes it a dead end" {
   var deck = deck_with([[:a, :b], [], []])
-  expect dead_letters(deck) == []
+  expect deck.dead_end_letters() == []
   deck.remove(:c)
-  expect dead_letters(deck) == [:a]
+  expect deck.dead_end_letters() == [:a]
 }
 
 test "a new card takes the first free letter, and no bans are left on it" {

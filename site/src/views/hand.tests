@@ -32,6 +32,25 @@ test "a card with no successor is flagged, and the flea won't start until that's
   expect tab.is_enabled("Let it hop") and not tab.is_visible("Dead end")
 }
 
+test "every card with no successor is flagged and named, until the last is mended" {
+  tab = open_tab("/")
+  for card in ["C", "A", "B"] { toggle_bans(tab, card, ["A", "B", "C"]) }
+  expect tab.texts(css(".dead-end b")) == ["A", "B", "C"]
+  expect tab.texts(css(".foot")) == ["Dead end", "Dead end", "Dead end"]
+  expect tab.has_text(role(:alert), "No card may follow A, B or C, so")
+
+  toggle_bans(tab, "B", ["A"])
+  expect tab.texts(css(".foot")) == ["Dead end", "–", "Dead end"]
+  expect tab.has_text(role(:alert), "No card may follow A or C, so")
+  for button in ["Let it hop", "One hop", "Skip to the end"] { expect tab.is_disabled(button) }
+
+  toggle_bans(tab, "A", ["A"])
+  tab.reload()
+  expect tab.texts(css(".dead-end b")) == ["C"] and tab.is_disabled("Let it hop")
+  toggle_bans(tab, "C", ["C"])
+  expect tab.count(css(".dead-end")) == 0 and tab.is_enabled("Let it hop")
+}
+
 test "removing a card flags one that could only be followed by it" {
   tab = open_tab("/")
   toggle_bans(tab, "A", ["A", "B"])
