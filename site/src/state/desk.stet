@@ -1,27 +1,24 @@
 // What's on the desk: the picture that's wanted, and the player's cards.
 import router
 import extra/undo { History }
-import ../rules/dare
 import ../rules/deck { Card, Deck, Letter }
 import ../rules/leaf { Leaf, book }
 import ../rules/pegs { free_place }
 import ../rules/sketch
 import ../rules/spot { Pin }
 import ../rules/verdict { Target }
-import ./outing
-import ./progress
+import ./laid
 
 // A friend's link adds a leaf to the book, and opens it.
-live dared = dare.from_link(router.query("dare") else "")
-pub live is_link_broken = router.query("dare") is not none and @dared is none
-pub live leaves = if @dared is some(answer) { book + [Leaf.dare(answer)] } else { book }
+pub live is_link_broken = router.query("dare") is not none and laid.dared is none
+pub live leaves = if laid.dared is some(answer) { book + [Leaf.dare(answer)] } else { book }
 
-pub var leaf = first_leaf()
+pub live leaf = laid.leaf
 
 pub live peg_places = @leaf.pegs()
 pub live target = if @leaf.puzzle() is some(puzzle) { Target.of(puzzle.answer) } else { none }
 
-pub var deck = cards_left_on(@leaf)
+pub live deck = laid.deck
 
 pub var history = History<Deck>.new()
 
@@ -40,22 +37,12 @@ tested claim every card in @deck.cards {
   @dead_ends.has(card.letter) == (every next in @deck.cards { card.bans.has(next.letter) })
 }
 
-fn first_leaf() -> Leaf {
-  if @dared is some(answer) { return :dare(answer) }
-  book.first_where(leaf => leaf.id() == progress.last_open()) else book[0]
-}
-
-fn cards_left_on(leaf: Leaf) -> Deck { progress.deck_on(leaf.id()) else leaf.dealt() }
-
 pub fn open(leaf: Leaf) {
   if leaf == @leaf { return }
-  @leaf = leaf
-  @deck = cards_left_on(leaf)
+  laid.turn_to(leaf)
   @chosen = :a
   @history.clear()
   @is_adjusting = false
-  outing.clear()
-  progress.keep_open(leaf.id())
 }
 
 pub fn select(letter: Letter) { @chosen = letter }
@@ -67,8 +54,9 @@ pub fn adjust(card: Card) {
   if @deck.card(card.letter) == some(card) { return }
   if not @is_adjusting { @history.record(@deck) }
   @is_adjusting = true
-  @deck.put(card)
-  deck_changed()
+  var changed = copy @deck
+  changed.put(card)
+  laid.replace_cards(changed)
 }
 
 pub fn finish_adjusting() { @is_adjusting = false }
@@ -102,12 +90,14 @@ pub fn deal_again() { change(it => it = @leaf.dealt()) }
 
 pub fn undo() {
   finish_adjusting()
-  if @history.undo(edit @deck) { deck_changed() }
+  var changed = copy @deck
+  if @history.undo(edit changed) { laid.replace_cards(changed) }
 }
 
 pub fn redo() {
   finish_adjusting()
-  if @history.redo(edit @deck) { deck_changed() }
+  var changed = copy @deck
+  if @history.redo(edit changed) { laid.replace_cards(changed) }
 }
 
 // Makes a change that's one step to undo.
@@ -117,12 +107,5 @@ fn change(make_change: fn(edit Deck)) {
   if changed == @deck { return }
   finish_adjusting()
   @history.record(@deck)
-  @deck = changed
-  deck_changed()
-}
-
-// The dust belongs to the cards that made it, so any change sweeps it away.
-fn deck_changed() {
-  outing.clear()
-  progress.keep_deck(@leaf.id(), @deck)
+  laid.replace_cards(changed)
 }

@@ -19,6 +19,12 @@ var pointed: Size? = none
 pub live inspected = if @pointed is none { @chosen } else { @pointed }
 pub live is_match = @verdict?.is_match() else false
 
+// There's a verdict just when a run has finished and a picture was asked for. Nothing that's said
+// about a run outlives it.
+tested claim (@verdict is not none) == (outing.is_finished and desk.target is not none)
+tested claim if @verdict is none { @suspects.is_empty() and @accused is none }
+tested claim if @inspected is some(index) { outing.is_finished and index < outing.hops }
+
 // Judges the run that has just ended. If it went wrong, a telling stray is shown straight away.
 pub fn open() {
   run = outing.run else return

@@ -4,6 +4,7 @@ import ../rules/run { Run }
 import ../rules/verdict { hops_in_a_run }
 import ./desk
 import ./inquest
+import ./laid
 
 // `stepping` lasts until the flea next lands.
 pub type Motion = still | stepping | running
@@ -23,6 +24,10 @@ pub live is_finished = @hops == hops_in_a_run
 // Whether the flea is going slowly enough that it's worth showing each choice.
 pub live is_followed = @motion != :running or pace.is_slow_enough_to_follow(@hops)
 
+// The dust, and so the counts, always belong to the cards on show.
+tested claim if @run is some(run) { run.cards == desk.deck.cards }
+tested claim if @motion != :still { @run is not none and @hops < hops_in_a_run }
+
 pub fn play_or_pause() {
   if @motion == :running { @motion = :still } else if begin() { @motion = :running }
 }
@@ -39,6 +44,8 @@ pub fn skip_to_end() {
 }
 
 pub fn clear() {
+  claim @run is none and inquest.verdict is none
+
   @run = none
   @motion = :still
   @airborne = 0.0
@@ -48,9 +55,11 @@ pub fn clear() {
 
 // Starts a new run unless there's one to go on with. Returns false if the deck has a dead end.
 fn begin() -> Bool {
+  claim if old @run is none and @run is some(run) { run.cards == laid.deck.cards }
+
   if @run is none or @is_finished {
     clear()
-    @run = Run.of(desk.deck, Random.below(1_000_000_000))
+    @run = Run.of(laid.deck, Random.below(1_000_000_000))
   }
 
   @run is not none

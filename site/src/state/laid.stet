@@ -1,0 +1,40 @@
+// The leaf that's open, and the cards that are laid out on it. Only a var's own file can change it,
+// so these two have a file to themselves, and nothing can change them without sweeping the dust.
+import router
+import ../rules/dare
+import ../rules/deck { Deck }
+import ../rules/leaf { Leaf, book }
+import ./inquest
+import ./outing
+import ./progress
+
+// The deck in a friend's link.
+pub live dared = dare.from_link(router.query("dare") else "")
+
+pub var leaf = first_leaf()
+pub var deck = cards_left_on(@leaf)
+
+fn first_leaf() -> Leaf {
+  if @dared is some(answer) { return :dare(answer) }
+  book.first_where(leaf => leaf.id() == progress.last_open()) else book[0]
+}
+
+fn cards_left_on(leaf: Leaf) -> Deck { progress.deck_on(leaf.id()) else leaf.dealt() }
+
+pub fn turn_to(leaf: Leaf) {
+  claim outing.run is none and inquest.verdict is none
+
+  @leaf = leaf
+  @deck = cards_left_on(leaf)
+  progress.keep_open(leaf.id())
+  outing.clear()
+}
+
+// The dust belongs to the cards that made it, so any change sweeps it away.
+pub fn replace_cards(deck: Deck) {
+  claim outing.run is none and inquest.verdict is none
+
+  @deck = deck
+  progress.keep_deck(@leaf.id(), deck)
+  outing.clear()
+}
