@@ -36,6 +36,11 @@ pub data Ending { first: Letter, second: Letter }
 pub fn ending_at(run: Run, index: Size) -> Ending {
   require 1 <= index < run.footprints.size
 
+  // They're the last two of its trail.
+  spec steps = trail(run, index)
+  claim result.first == steps[steps.size - 2].card.letter
+  claim result.second == steps[steps.size - 1].card.letter
+
   Ending {
     first: run.cards[run.footprints[index - 1].card].letter,
     second: run.cards[run.footprints[index].card].letter,
@@ -48,15 +53,50 @@ pub data Suspect { key ending: Ending, strays: List<Size> = [], total: Int = 0 }
 // Every ending that left a stray among the footprints from `first` on. The likeliest to stray comes
 // first.
 pub fn suspects(run: Run, strays: [Size], first: Size) -> List<Suspect> {
-  require first >= 1
+  require first >= 1, every index in strays { first <= index < run.footprints.size }
+
+  // Every stray is blamed on its own ending, and on no other.
+  claim every suspect in result {
+    not suspect.strays.is_empty()
+      and suspect.strays == strays.filter(index => ending_at(run, index) == suspect.ending)
+  }
+
+  claim every index in strays {
+    any suspect in result { suspect.ending == ending_at(run, index) }
+  }
+
+  claim every suspect in result {
+    suspect.total == times_ended(run, suspect.ending, first, run.hops())
+  }
 
   var by_ending = Map<Ending, Suspect>()
   for index in first..run.hops() {
+    invariant every key, suspect in by_ending {
+      suspect.ending == key and suspect.strays.is_empty()
+    }
+
+    invariant every key: Ending {
+      (by_ending.get(key)?.total else 0) == times_ended(run, key, first, index)
+    }
+
     ending = ending_at(run, index)
     by_ending.get_or_insert(ending, Suspect { ending }).total += 1
   }
 
-  for index in strays {
+  for at, index in strays {
+    invariant every key, suspect in by_ending { suspect.ending == key }
+    invariant every key: Ending {
+      (by_ending.get(key)?.total else 0) == times_ended(run, key, first, run.hops())
+    }
+
+    invariant every key, suspect in by_ending {
+      suspect.strays == strays[..at].filter(it => ending_at(run, it) == key)
+    }
+
+    invariant every done in strays[..at] {
+      by_ending.get(ending_at(run, done)) is some(suspect) and not suspect.strays.is_empty()
+    }
+
     ending = ending_at(run, index)
     by_ending.get_or_insert(ending, Suspect { ending }).strays.push(index)
   }
@@ -64,6 +104,10 @@ pub fn suspects(run: Run, strays: [Size], first: Size) -> List<Suspect> {
   by_ending.values()
     .filter(suspect => not suspect.strays.is_empty())
     .sorted_by(it => (0.0 - F64(it.strays.size) / F64(it.total), 0 - it.total))
+}
+
+spec fn times_ended(run: Run, ending: Ending, from: Int, to: Int) -> Int {
+  range_list(from, to).count(index => 1 <= index < run.hops() and ending_at(run, index) == ending)
 }
 
 // The footprint that someone who points at `spot` means. A stray that's close wins over a closer

@@ -42,3 +42,29 @@ test "pointing finds the nearest footprint, but prefers a stray that's close" {
   expect footprint_near(run, [0], pin) == some(8)
   expect footprint_near(run, [], Spot { x: 900.0, y: 100.0 }) is none
 }
+
+test "endings are ranked by the share that strays, and then by how common they are" (
+  seed: u8,
+  picks: List<u8>,
+) {
+  run = run_of(deck_with([[], [], []]), 30, seed: seed)
+  strays = Set.of(picks.map(pick => Size(1 + pick % 29))).keys().sorted()
+  found = suspects(run, strays, 1)
+  for i in 1..found.size {
+    (above, below) = (found[i - 1], found[i])
+    lead = above.strays.size * below.total - below.strays.size * above.total
+    expect lead > 0 or (lead == 0 and above.total >= below.total)
+  }
+}
+
+test "a stray is found from 6 units away, and any other footprint from 20" {
+  // The footprints are (220, 760) and (110, 830).
+  run = run_of(deck_with([[]]), 2)
+  expect footprint_near(run, [], Spot { x: 110.0, y: 850.0 }) == some(1)
+  expect footprint_near(run, [], Spot { x: 110.0, y: 850.5 }) is none
+
+  // By now the footprints are at the pin, (0, 900). The seventh is at (3.4375, 897.8125).
+  longer = run_of(deck_with([[]]), 12)
+  expect footprint_near(longer, [6], Spot { x: -2.5, y: 897.8125 }) == some(6)
+  expect footprint_near(longer, [6], Spot { x: -2.7, y: 897.8125 }) == some(11)
+}

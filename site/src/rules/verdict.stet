@@ -37,6 +37,12 @@ pub fn Target.covers(self, spot: Spot) -> Bool { @stencil.covers(spot) }
 // What a deck draws in this many hops, less the warm-up. It's the same each time.
 pub fn dust_of(deck: Deck, hops: Size) -> List<Spot>? {
   claim (result is none) == not deck.dead_ends().is_empty()
+  claim if result is some(spots) {
+    any run: Run {
+      run.cards == deck.cards and run.hops() == hops and identical(spots, settled_spots(run))
+    }
+  }
+
   claim if result is some(spots) { spots.size == max(hops - 40, 0) }
 
   var run = try Run.of(deck, 0)

@@ -25,6 +25,12 @@ tested claim (@verdict is not none) == (outing.is_finished and desk.target is no
 tested claim if @verdict is none { @suspects.is_empty() and @accused is none }
 tested claim if @inspected is some(index) { outing.is_finished and index < outing.hops }
 
+// Each stray is blamed on one ending, and the warm-up counts for none.
+tested claim if @verdict is some(verdict) {
+  @suspects.sum(it => it.strays.size) == verdict.strays.size
+    and @suspects.sum(it => it.total) <= verdict.judged
+}
+
 // Judges the run that has just ended. If it went wrong, a telling stray is shown straight away.
 pub fn open() {
   run = outing.run else return
