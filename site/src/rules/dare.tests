@@ -18,6 +18,13 @@ test "a deck that nobody could match is refused, with the reason" {
   expect flaw_in(wide) == some(:off_the_sheet) and from_link(deck_code.write(wide)) is none
 }
 
+test "one lucky trial doesn't make a split deck fair" {
+  // A and B can each follow only itself. The target's flea picks B, and so does the first trial's.
+  deck = deck_with([[:b], [:a]])
+  expect [0, 1, 2].map(seed => Run.of(deck, seed)?.next) == [some(1), some(1), some(0)]
+  expect flaw_in(deck) == some(:unrepeatable) and from_link(deck_code.write(deck)) is none
+}
+
 test "a link can't ask for a turn that the slider skips" {
   var deck = Puzzle.of(:fern).answer
   expect from_link(deck_code.write(deck)) == some(deck)

@@ -37,7 +37,7 @@ pub fn open() {
   judged = (desk.target else return).judge(run)
   @suspects = trail.suspects(run, judged.strays, warm_up_hops)
   if judged.is_match() {
-    progress.keep_matched(desk.leaf.id())
+    progress.keep_matched(desk.leaf.id(), judged)
   } else {
     @chosen = @suspects.first()?.strays[0]
   }

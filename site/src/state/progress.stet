@@ -3,6 +3,7 @@ import json { Json }
 import storage
 import ../rules/deck { Deck }
 import ../rules/deck_code
+import ../rules/verdict { Verdict }
 
 // `decks` has the code of the cards last left on each leaf, by the leaf's name.
 data Progress { open: Text = "", decks: Map<Text, Text> = Map(), matched: List<Text> = [] }
@@ -23,6 +24,9 @@ pub fn keep_deck(name: Str, deck: Deck) {
 
 pub fn is_matched(name: Str) -> Bool { @saved.value.matched.has(name) }
 
-pub fn keep_matched(name: Str) {
+// Every caller has to show a verdict that's a match, so nothing else can seal a plate.
+pub fn keep_matched(name: Str, verdict: Verdict) {
+  proved require verdict.is_match()
+
   @saved.change(it => if not it.matched.has(name) { it.matched.push(name) })
 }

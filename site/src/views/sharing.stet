@@ -19,6 +19,8 @@ pub view DareButton() {
   action copy_link() {
     skip if running
 
+    claim before Clipboard.write(_) { last dare.flaw_in returned none }
+
     if dare.flaw_in(desk.deck) is some(flaw) {
       toasts.show(excuse(flaw), kind: :warning, duration: 8s)
       return

@@ -37,6 +37,16 @@ test "a sketch with a dead end isn't sent" {
   expect tab.has_text(css(".toast"), "One card is a dead end") and tab.copied() is none
 }
 
+test "a sketch that draws a different picture each time isn't sent" {
+  tab = open_tab("/")
+  open_leaf(tab, "Sketchbook")
+  tab.click("Same hop for all")
+  letters = ["A", "B", "C", "D"]
+  for card in letters { toggle_bans(tab, card, letters.filter(next => next != card)) }
+  tab.click("Dare a friend to match it")
+  expect tab.has_text(css(".toast"), "a different picture each time") and tab.copied() is none
+}
+
 test "a broken link says so, and opens the first plate" {
   tab = open_tab("/?dare=000800460370")
   expect tab.has_text(css(".toast"), "That link isn't a puzzle.") and tab.is_visible("The Triangle")
