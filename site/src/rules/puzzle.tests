@@ -36,7 +36,9 @@ fn near_misses(deck: Deck) -> List<Deck> {
       }
     }
 
-    if not card.bans.is_empty() { cards.push(Card { ..card, bans: card.bans[1..] }) }
+    for ban in card.bans {
+      cards.push(Card { ..card, bans: card.bans.filter(it => it != ban) })
+    }
   }
 
   cards.map(card => {

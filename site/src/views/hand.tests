@@ -18,6 +18,22 @@ test "the sliders and the bans change just the card that's open" {
   expect tab.value("Turn") == "0"
 }
 
+test "the sliders run from a tenth to nine tenths in fifteen notches, and turn in steps of 5°" {
+  tab = open_tab("/")
+  expect ["min", "max"].map(name => tab.attribute("Part of the way", name) else "") == ["0", "14"]
+  expect ["min", "max", "step"].map(name => tab.attribute("Turn", name) else "")
+    == ["-180", "180", "5"]
+
+  for (notch, turn, words) in [
+    ("0", "-180", "1/10 of the way, 180° counterclockwise"),
+    ("14", "180", "9/10 of the way, 180° clockwise"),
+  ] {
+    tab.type("Part of the way", notch)
+    tab.type("Turn", turn)
+    expect cards_shown(tab)[0] == "Card A: {words}"
+  }
+}
+
 test "a card with no successor is flagged, and the flea won't start until that's mended" {
   tab = open_tab("/")
   toggle_bans(tab, "B", ["A", "B"])

@@ -31,7 +31,8 @@ test "the right cards match, and each third of the triangle is in its card's ink
   mend_triangle(tab)
   tab.click("Skip to the end")
   expect tab.is_visible("A match!") and scores(tab) == [100.0, 100.0]
-  expect tab.has_text(css(".verdict"), "Matched")
+  expect tab.has_text(css(".verdict"), "Matched") and tab.count(css(".score.passed")) == 2
+  expect tab.texts(css(".report [role=status]")) == ["The dust matches the target."]
   expect tab.has_text(css(".moral"), "Sierpiński") and not tab.is_visible("Next stray")
   expect has_ink(inks_near(tab, "#dust", 90.0, 871.0), 36, 73, 155)
   expect has_ink(inks_near(tab, "#dust", 910.0, 871.0), 29, 122, 77)
@@ -48,6 +49,9 @@ test "too few cards leave yellow gaps and no strays" {
   expect tab.is_visible("Not yet") and scores(tab)[0] == 100.0 and scores(tab)[1] < 10.0
   expect tab.texts(css(".key")) == ["Both need 99.5%. Gaps are yellow."]
   expect tab.count(css(".suspect")) == 0
+  expect tab.texts(css(".score.passed span")) == ["Footprints on the target"]
+  expect tab.has_text(css(".verdict"), "Try again") and tab.count(css(".seal, .moral")) == 0
+  expect tab.has_text(css(".report [role=status]"), "No match.")
   expect has_ink(inks_near(tab, "#dust", 500.0, 160.0), 248, 220, 115)
   expect has_ink(inks_near(tab, "#dust", 500.0, 880.0), 43, 38, 34)
 }
