@@ -37,6 +37,7 @@ pub proof fn goes_its_stride(card: Card, from: Spot) {
   claim card.hop().pin == card.pin.spot()
   claim (after - left * left * before).abs() <= 3e-6 * before + 0.01
 
+  // The hop multiplies a squared distance by its own factor, which is all but the stride's.
   leap = card.hop()
   factor = leap.real * leap.real + leap.imaginary * leap.imaginary
   prove 0.0 <= before <= 1e10 and 0.0 <= after <= 1e11

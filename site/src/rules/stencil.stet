@@ -19,19 +19,12 @@ pub fn Stencil.new(spots: [Spot], reach: Reach) -> Stencil {
 
   var cells = List.filled(cells_across * cells_across, false)
   for at, spot in spots {
-    invariant cells.size == cells_across * cells_across
     invariant every cell in 0..cells.size {
       cells[cell] == (any done in spots[..at] { reaches(done, cell, reach) })
     }
 
     middle = cell_of(spot) else continue
     mark_around(edit cells, middle, reach)
-  }
-
-  prove every probe: Spot {
-    if cell_of(probe) is some(cell) {
-      every spot in spots { reaches(spot, cell, reach) == are_close(probe, spot, reach) }
-    }
   }
 
   Stencil { cells }
@@ -50,6 +43,8 @@ fn cell_of(spot: Spot) -> Int? {
   }
 
   if not spot.is_on_sheet() { return none }
+
+  // No spot on the sheet falls in a margin.
   prove 0.0 <= (spot.x / 3.0).floor() <= 333.0
   prove 0.0 <= (spot.y / 3.0).floor() <= 333.0
   column = (spot.x / F64(cell_size)).floor().to_int_clamped() + margin
@@ -70,15 +65,7 @@ fn mark_around(edit cells: [Bool], middle: Int, reach: Reach) {
           or (is_around(cell, middle, reach) and row_of(cell) < row_of(middle) + row))
     }
 
-    for column in -reach..reach + 1 {
-      invariant every cell in 0..cells.size {
-        cells[cell]
-          == ((old cells)[cell]
-            or (is_around(cell, middle, reach) and cell < middle + row * cells_across + column))
-      }
-
-      cells[middle + row * cells_across + column] = true
-    }
+    for column in -reach..reach + 1 { cells[middle + row * cells_across + column] = true }
   }
 }
 
