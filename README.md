@@ -25,29 +25,42 @@ In site/src, rules/ has plain functions and their claims, state/ has the vars, a
 
 | Rule | Proved, for every deck | Only tested |
 |-|-|-|
-| The flea chooses only among the cards allowed. | No card is ever played straight after one that forbids it. | That the buttons set the right bans, and that every card that's allowed does get played. |
-| A card with no successor is flagged before starting. | The dead ends found are exactly the cards that forbid every card, and a run is refused just when there's one. A flea that has started always has a card that it may play. | The flag on the card, and the disabled buttons. |
-| Every hop shrinks distances. | Two spots end up at most 0.906 times as far apart, give or take a ten-thousandth of the sheet for rounding. That holds within fifty sheets of the corner, which the flea never leaves. It rests on a table of sines and cosines, which is checked as it's built. | That a hop goes just as far, and turns just as much, as its card says. |
-| The counts add up to the hops made. | Each card's count is the number of footprints that it made, and their sum is the number of hops. | That the cards and the tally show those counts. |
-| Strays reveal the cards that put them there. | A footprint's trail has the last four cards played, in order, or all of them if there were fewer. After the warm-up, a footprint is a stray just when the target doesn't cover it. | What the target covers, the two scores, the ranking of pairs, and which footprint the pointer finds. |
+| The flea chooses only among the cards allowed. | No card is ever played straight after one that forbids it. Setting a ban changes no other. | That the buttons set the right bans, and that the cards shown as drawn and barred are the right ones. |
+| Each allowed card gets its share. | It holds a ticket for each thousandth of the picture in its copy, and at least 30, which is never less than 1 in 163 of them all. Each ticket belongs to one card. | That the ticket is drawn evenly from them all. |
+| A card with no successor is flagged before starting. | The letters to flag are exactly those of the cards that forbid every card, and a run is refused just when there's one. A flea that has started always has a card that it may play, and hopping never panics. | The flags, the message and the disabled buttons. |
+| Every hop shrinks distances. | Each footprint is where its card carries the one before. Two spots end up at most 0.906 times as far apart, give or take a ten-thousandth of the sheet for rounding, and a hop leaves the flea as far from the pin as its card says, up to rounding. That holds within fifty sheets of the corner, which the flea never leaves. It rests on a table of sines and cosines, which is checked as it's built. | That a hop turns just as much as its card says. |
+| The counts add up to the hops made. | The count that each card looks up is the number of footprints that it made, and their sum is the number of hops. Hopping on changes no earlier footprint. | That the cards and the tally show those counts. |
+| The counts and the verdict belong to the cards on show. | Two functions can change the cards or the plate, and each leaves no run and no verdict. A run that starts on a swept sheet has the cards on show. Editing, adding or removing a card leaves the other cards alone, but for bans on a card that has gone. | That they stay in step from then on, and that the canvas is wiped. |
+| Strays reveal the cards that put them there. | A footprint's trail has the last four hops made, in order and joined up, or all of them if there were fewer. Each stray is listed under its own last two cards, beside the number of times that those were played. | The ranking of pairs, that their totals leave out the warm-up, and which footprint the pointer finds. |
+| The dust is compared with the target. | A target is the dust of a run of the deck that it's given. After the first 40, a footprint is a stray just when none of that dust is close. The gaps are the target's spots with no judged footprint close. Each score is the thousandths that are right, rounded down, and a match is just when both reach 99.5%. No plate is sealed without a verdict that's a match. | That the page judges the finished run against the open plate's target, seals that plate, and shows those scores. |
+| A dare has been tried before it's sent. | A deck is called fair just when three trial runs match it. A link opens only a fair deck, and the button copies one only after that check has passed. | That the link holds the deck that was checked. |
 
-All that's drawn is only tested, and so are the pace, undo, saving and links. Tests also check that
-each plate can be matched with the page's controls, and that its answer stops matching if one slider
-is a notch off or a ban is lifted.
+All that's drawn is only tested, and so are the pace, undo, saving and the code in a link. Tests also
+check that each plate can be matched with the page's controls, and that its answer stops matching if
+one slider is a notch off or any ban is lifted.
+
+The seven `tested claim`s in state/ say that the flags, the run, the verdict and the cards agree. They
+aren't proved, but are checked after every event of every page test. Those tests change the deck in
+every way that the page offers, and play long sessions against a plain model. The proofs about
+sweeping rest on Stet's model of a page's vars, which is experimental. Apart from the one about
+hopping, the proofs say nothing of a call that panics.
 
 ## What the brief left open
 
 - A hop goes from a tenth to nine tenths of the way, in fifteen notches, and turns in steps of 5°.
   There are one to seven cards.
 - The flea picks among the allowed cards in proportion to the areas of their copies of the picture,
-  with a floor for the smallest. With even odds, a fern would never grow its tip.
+  with a floor for the smallest, which counts as 3% of the picture. With even odds, a fern would
+  never grow its tip.
 - Any dead end stops the flea from starting, even one that no card leads to.
 - The first 40 hops are counted and inked but not judged, since the flea starts off the picture.
 - A match needs 99.5% of the footprints on the target, and 99.5% of the target covered. A footprint
-  is on the target within 0.3% to 0.6% of the sheet's width, and covers it within 0.6% to 0.9%. Any
-  cards that do that will do.
+  is on the target within 0.3% to 0.6% of the sheet's width, and covers it within 0.6% to 0.9%. Those
+  distances are taken across and down, on a grid, and nothing off the sheet is close to anything.
+  Any cards that do that will do.
 - Changing a card sweeps the dust away, so the counts always belong to the cards on show.
-- A sketch can be sent as a puzzle only if three trial runs of its own cards match it.
+- A sketch can be sent as a puzzle only if three trial runs of its own cards match it. Bans that
+  split a deck in two can pass by luck, and the friend may then have to hop more than once.
 
 ## Stet's parts
 
