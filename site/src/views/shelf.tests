@@ -84,6 +84,16 @@ test "two tabs keep each other's work" {
   expect pin_place(first, "C") == "translate(800 310)"
 }
 
+test "a tab that was left open on a plate doesn't erase what another has since done there" {
+  (first, second) = (open_tab("/"), open_tab("/"))
+  first.type("Turn", "45")
+  first.click("Add a card")
+  second.press_in("Pin C", "down")
+  first.reload()
+  expect cards_shown(first).size == 4 and cards_shown(first)[0].ends_with("45° clockwise")
+  expect pin_place(first, "C") == "translate(800 310)"
+}
+
 test "saved cards that can't be read are dealt afresh" {
   tab = open_blank_tab()
   tab.store(:local, "flea-progress", `{"open":"moth","decks":{"triangle":"00ff"},"matched":[]}`)
