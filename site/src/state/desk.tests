@@ -123,30 +123,57 @@ fn expect_agreement(tab: BrowserTab, model: Model) {
   }
 }
 
+fn take_a_step(tab: BrowserTab, edit model: Model, edit rng: Rng) {
+  match rng.below(10) {
+    0 => {
+      tab.press("ctrl+z")
+      model.undo()
+    }
+    1 => {
+      tab.press("ctrl+shift+z")
+      model.redo()
+    }
+    2..=5 => edit_a_card(tab, edit model, edit rng)
+    else => for _ in 0..2 { hop_once(tab, edit model) }
+  }
+}
+
+fn first_model() -> Model { Model { cards: names[..3].map(name => PlainCard { name }) } }
+
 test "the cards, flags, counts and undo agree with a plain model" {
   set_time_limit(2m)
   var rng = random.new(each(1..=4))
-  var model = Model { cards: names[..3].map(name => PlainCard { name }) }
+  var model = first_model()
   tab = open_tab("/")
   tab.set_frame_rate(10)
   for step in 1..=200 {
-    match rng.below(10) {
-      _ if step % 100 == 0 => {
-        tab.reload()
-        model = Model { cards: model.cards }
-      }
-      0 => {
-        tab.press("ctrl+z")
-        model.undo()
-      }
-      1 => {
-        tab.press("ctrl+shift+z")
-        model.redo()
-      }
-      2..=5 => edit_a_card(tab, edit model, edit rng)
-      else => for _ in 0..2 { hop_once(tab, edit model) }
+    if step % 100 == 0 {
+      tab.reload()
+      model = Model { cards: model.cards }
+    } else {
+      take_a_step(tab, edit model, edit rng)
     }
 
     expect_agreement(tab, model)
+  }
+}
+
+test "two tabs on one plate share its cards, and neither can undo the other's work" {
+  set_time_limit(2m)
+  var rng = random.new(1)
+  var models = [first_model(), first_model()]
+  tabs = [open_tab("/"), open_tab("/")]
+  for tab in tabs { tab.set_frame_rate(10) }
+  for _ in 0..30 {
+    busy = rng.below(2)
+    idle = 1 - busy
+    for _ in 0..3 {
+      take_a_step(tabs[busy], edit models[busy], edit rng)
+      if models[idle].cards != models[busy].cards {
+        models[idle] = Model { cards: models[busy].cards }
+      }
+
+      for at, tab in tabs { expect_agreement(tab, models[at]) }
+    }
   }
 }

@@ -14,6 +14,9 @@ pub live dared = dare.from_link(router.query("dare") else "")
 pub var leaf = first_leaf()
 pub var deck = cards_left_on(@leaf)
 
+// Each change is saved as a whole deck, so one that began from older cards would erase newer work.
+tested claim if progress.deck_on(@leaf.id()) is some(saved) { @deck == saved }
+
 fn first_leaf() -> Leaf {
   if @dared is some(answer) { return :dare(answer) }
   book.first_where(leaf => leaf.id() == progress.last_open()) else book[0]
