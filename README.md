@@ -11,8 +11,8 @@ ammonite, lace, a star, a fern or a dragon.
   cards that put it there, or pick a pair of cards to see the strays that it made.
 - **Draw your own** in the Sketchbook, save it as a picture, or send it to a friend as a puzzle.
 
-Your cards and matches are kept in the browser. The page is written in Stet, whose pages are
-experimental, and it has been tried only in Chromium.
+Your cards and matches are kept in the browser, and tabs that are open on one plate share its cards.
+The page is written in Stet, whose pages are experimental, and it has been tried only in Chromium.
 
     stet run --watch    # serves it at http://127.0.0.1:8080, and needs Node 22.15 or later
     stet prove          # proves the claims
@@ -30,7 +30,7 @@ In site/src, rules/ has plain functions and their claims, state/ has the vars, a
 | A card with no successor is flagged before starting. | The letters to flag are exactly those of the cards that forbid every card, and a run is refused just when there's one. A flea that has started always has a card that it may play, and hopping never panics. | The flags, the message and the disabled buttons. |
 | Every hop shrinks distances. | Each footprint is where its card carries the one before. Two spots end up at most 0.906 times as far apart, give or take a ten-thousandth of the sheet for rounding, and a hop leaves the flea as far from the pin as its card says, up to rounding. That holds within fifty sheets of the corner, which the flea never leaves. It rests on a table of sines and cosines, which is checked as it's built. | That a hop turns just as much as its card says. |
 | The counts add up to the hops made. | The count that each card looks up is the number of footprints that it made, and their sum is the number of hops. Hopping on changes no earlier footprint. | That the cards and the tally show those counts. |
-| The counts and the verdict belong to the cards on show. | Two functions can change the cards or the plate, and each leaves no run and no verdict. A run that starts on a swept sheet has the cards on show. Editing, adding or removing a card leaves the other cards alone, but for bans on a card that has gone. | That they stay in step from then on, and that the canvas is wiped. |
+| The counts and the verdict belong to the cards on show. | Three functions can change the cards or the plate, and each leaves no run and no verdict when it does. A run that starts on a swept sheet has the cards on show. Editing, adding or removing a card leaves the other cards alone, but for bans on a card that has gone. | That they stay in step from then on, and that the canvas is wiped. |
 | Strays reveal the cards that put them there. | A footprint's trail has the last four hops made, in order and joined up, or all of them if there were fewer. Each stray is listed under its own last two cards, beside the number of times that those were played. | The ranking of pairs, that their totals leave out the warm-up, and which footprint the pointer finds. |
 | The dust is compared with the target. | A target is the dust of a run of the deck that it's given. After the first 40, a footprint is a stray just when none of that dust is close. The gaps are the target's spots with no judged footprint close. Each score is the thousandths that are right, rounded down, and a match is just when both reach 99.5%. No plate is sealed without a verdict that's a match. | That the page judges the finished run against the open plate's target, seals that plate, and shows those scores. |
 | A dare has been tried before it's sent. | A deck is called fair just when three trial runs match it. A link opens only a fair deck, and the button copies one only after that check has passed. | That the link holds the deck that was checked. |
@@ -39,11 +39,11 @@ All that's drawn is only tested, and so are the pace, undo, saving and the code 
 check that each plate can be matched with the page's controls, and that its answer stops matching if
 one slider is a notch off or any ban is lifted.
 
-The seven `tested claim`s in state/ say that the flags, the run, the verdict and the cards agree. They
-aren't proved, but are checked after every event of every page test. Those tests change the deck in
-every way that the page offers, and play long sessions against a plain model. The proofs about
-sweeping rest on Stet's model of a page's vars, which is experimental. Apart from the one about
-hopping, the proofs say nothing of a call that panics.
+The `tested claim`s in state/ say that the flags, the run, the verdict, the cards and what's saved
+agree. They aren't proved, but are checked after every event of every page test. Those tests change
+the deck in every way that the page offers, and play long sessions against a plain model, in one tab
+and in two. The proofs about sweeping rest on Stet's model of a page's vars, which is experimental.
+Apart from the one about hopping, the proofs say nothing of a call that panics.
 
 ## What the brief left open
 
@@ -59,6 +59,7 @@ hopping, the proofs say nothing of a call that panics.
   distances are taken across and down, on a grid, and nothing off the sheet is close to anything.
   Any cards that do that will do.
 - Changing a card sweeps the dust away, so the counts always belong to the cards on show.
+- Undo goes back as far as the last reload, change of plate, or change to these cards in another tab.
 - A sketch can be sent as a puzzle only if three trial runs of its own cards match it. Bans that
   split a deck in two can pass by luck, and the friend may then have to hop more than once.
 

@@ -41,6 +41,15 @@ pub fn open(leaf: Leaf) {
   if leaf == @leaf { return }
   laid.turn_to(leaf)
   @chosen = :a
+  forget_history()
+}
+
+// Another tab has saved. If it changed these cards, an undo from before then would erase its work.
+pub fn catch_up() {
+  if laid.take_saved_cards() { forget_history() }
+}
+
+fn forget_history() {
   @history.clear()
   @is_adjusting = false
 }

@@ -41,3 +41,15 @@ pub fn replace_cards(deck: Deck) {
   progress.keep_deck(@leaf.id(), deck)
   outing.clear()
 }
+
+// Lays out the cards that another tab has saved on this leaf. Returns false if they're on show
+// already. It saves nothing, or it could write over that tab's next change.
+pub fn take_saved_cards() -> Bool {
+  claim if result { outing.run is none and inquest.verdict is none } else { @deck == old @deck }
+
+  saved = progress.deck_on(@leaf.id()) else return false
+  if saved == @deck { return false }
+  @deck = saved
+  outing.clear()
+  true
+}

@@ -4,12 +4,13 @@ import storage
 import ../rules/deck { Deck }
 import ../rules/deck_code
 import ../rules/verdict { Verdict }
+import ./desk
 
 // `decks` has the code of the cards last left on each leaf, by the leaf's name.
 data Progress { open: Text = "", decks: Map<Text, Text> = Map(), matched: List<Text> = [] }
 Progress is Json
 
-live saved = storage.slot("flea-progress", Progress {})
+live saved = storage.slot("flea-progress", Progress {}, on.outside_change: desk.catch_up())
 
 pub fn last_open() -> Text { @saved.value.open }
 

@@ -94,6 +94,25 @@ test "a tab that was left open on a plate doesn't erase what another has since d
   expect pin_place(first, "C") == "translate(800 310)"
 }
 
+test "another tab's work on another plate leaves this one's dust and undo alone" {
+  (first, second) = (open_tab("/"), open_tab("/"))
+  first.type("Turn", "45")
+  first.click("Skip to the end")
+  open_leaf(second, "Dragon")
+  second.click("Add a card")
+  expect counts_shown(first).sum() == 40_000 and first.is_enabled("Undo")
+}
+
+test "cards that couldn't be saved stay on show when another tab saves" {
+  (first, second) = (open_tab("/"), open_tab("/"))
+  first.type("Turn", "10")
+  first.set_storage_full(true)
+  first.type("Turn", "45")
+  second.set_storage_full(false)
+  open_leaf(second, "Lace")
+  expect cards_shown(first)[0].ends_with("45° clockwise")
+}
+
 test "saved cards that can't be read are dealt afresh" {
   tab = open_blank_tab()
   tab.store(:local, "flea-progress", `{"open":"moth","decks":{"triangle":"00ff"},"matched":[]}`)
