@@ -52,6 +52,7 @@ test "too few cards leave yellow gaps and no strays" {
   expect tab.texts(css(".score.passed span")) == ["Footprints on the target"]
   expect tab.has_text(css(".verdict"), "Try again") and tab.count(css(".seal, .moral")) == 0
   expect tab.has_text(css(".report [role=status]"), "No match.")
+  expect tab.has_text(css(".report [role=status]"), "of the target is covered")
   expect has_ink(inks_near(tab, "#dust", 500.0, 160.0), 248, 220, 115)
   expect has_ink(inks_near(tab, "#dust", 500.0, 880.0), 43, 38, 34)
 }
