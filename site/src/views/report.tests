@@ -57,6 +57,28 @@ test "too few cards leave yellow gaps and no strays" {
   expect has_ink(inks_near(tab, "#dust", 500.0, 880.0), 43, 38, 34)
 }
 
+type Miss = gaps | strays | both
+
+test "whatever a miss falls short in, a screen reader hears each score that's shown" {
+  miss = each(Miss.all)
+  tab = open_tab("/")
+  match miss {
+    :gaps => {
+      open_card(tab, "C")
+      tab.click("Remove")
+      tab.click("Skip to the end")
+    }
+    :strays => run_with_a_fourth_card(tab)
+    :both => tab.click("Skip to the end")
+  }
+
+  expect scores(tab).map(score => score < 99.5) == [miss != :gaps, miss != :strays]
+  [on_target, covered] = tab.texts(css(".score b")) else panic("there are two scores")
+  heard = tab.texts(css(".report [role=status]"))[0]
+  expect heard.starts_with("No match.") and heard.contains(" {on_target} of the footprints")
+  expect heard.contains(" {covered} of the target")
+}
+
 test "strays are red, are counted, and name the card that made them" {
   set_time_limit(2m)
   tab = open_tab("/")
