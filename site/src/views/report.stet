@@ -29,7 +29,8 @@ pub view Report() {
 
 live summary = match inquest.verdict {
   some(verdict) if verdict.is_match() => "The dust matches the target."
-  some(verdict) => "No match. {as_percent(verdict.accuracy())} of the footprints are on the target."
+  some(verdict) => "No match. {as_percent(verdict.accuracy())} of the footprints are on the target,"
+    + " and {as_percent(verdict.coverage())} of the target is covered."
   none => ""
 }
 
