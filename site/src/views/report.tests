@@ -147,6 +147,15 @@ test "pointing at a footprint spells out its place, and a click keeps it" {
   expect trail_shown(tab) == ["C", "B", "A", "C"]
 }
 
+test "Next stray shows a stray while the mouse rests on another footprint" {
+  tab = open_tab("/")
+  tab.click("Skip to the end")
+  tab.point_at(sheet(), 500.0, 880.0)
+  expect subject(tab).contains("on target")
+  tab.press_in("Next stray", "enter")
+  expect subject(tab).contains("a stray")
+}
+
 test "the verdict and the dust go when a card changes, or the flea hops again" {
   tab = open_tab("/")
   tab.click("Skip to the end")
