@@ -156,6 +156,32 @@ test "Next stray shows a stray while the mouse rests on another footprint" {
   expect subject(tab).contains("a stray")
 }
 
+// The footprints that are shown as each of the report's buttons is pressed from the keyboard.
+fn shown_by_keys(tab: BrowserTab, before_each: fn()) -> List<Text> {
+  pairs = List.filled_by(4, i => css(".suspect:nth-of-type({i + 1})"))
+  pairs.flat_map(pair => [copy pair, "Next stray"]).map(button => {
+    before_each()
+    tab.press_in(button, "enter")
+    subject(tab)
+  })
+}
+
+test "the keys show the same strays, wherever the mouse was left" {
+  set_time_limit(2m)
+  tab = open_tab("/")
+  tab.click("Skip to the end")
+  wanted = shown_by_keys(tab, () => {})
+  expect Set.of(wanted).size == 8 and wanted.all(it => it.contains("a stray"))
+
+  // These are on the target, on a stray and on bare paper.
+  for (x, y) in [(500.0, 880.0), (790.0, 320.0), (100.0, 100.0)] {
+    expect shown_by_keys(tab, () => {
+      tab.point_at(sheet(), x + 1.0, y)
+      tab.point_at(sheet(), x, y)
+    }) == wanted
+  }
+}
+
 test "the verdict and the dust go when a card changes, or the flea hops again" {
   tab = open_tab("/")
   tab.click("Skip to the end")
