@@ -39,7 +39,7 @@ pub fn open() {
   if judged.is_match() {
     progress.keep_matched(desk.leaf.id(), judged)
   } else {
-    @chosen = @suspects.first()?.strays[0]
+    choose(@suspects.first()?.strays[0])
   }
 
   @verdict = judged
@@ -57,7 +57,13 @@ pub fn point_at(spot: Spot) { @pointed = footprint_near(spot) }
 
 pub fn point_away() { @pointed = none }
 
-pub fn choose_at(spot: Spot) { @chosen = footprint_near(spot) }
+pub fn choose_at(spot: Spot) { choose(footprint_near(spot)) }
+
+// A choice is shown at once, even if the pointer has been left on another footprint.
+fn choose(index: Size?) {
+  @chosen = index
+  @pointed = none
+}
 
 // Accusing the same suspect again lets it go.
 pub fn accuse(ending: Ending) {
@@ -67,14 +73,14 @@ pub fn accuse(ending: Ending) {
   }
 
   suspect = @suspects.first_where(it => it.ending == ending) else return
-  @chosen = suspect.strays.first()
+  choose(suspect.strays.first())
   @accused = suspect
 }
 
 // Moves on to the next stray, or to the accused's next one if there's an accused.
 pub fn choose_next_stray() {
   strays = @accused?.strays else (@verdict else return).strays
-  @chosen = strays.first_where(index => index > (@chosen else 0)) else (strays.first() else return)
+  choose(strays.first_where(index => index > (@chosen else 0)) else (strays.first() else return))
 }
 
 fn footprint_near(spot: Spot) -> Size? {
