@@ -147,6 +147,17 @@ test "pointing at a footprint spells out its place, and a click keeps it" {
   expect trail_shown(tab) == ["C", "B", "A", "C"]
 }
 
+test "the keyboard alone can ask about a footprint that's on the target" {
+  tab = open_tab("/")
+  mend_triangle(tab)
+  tab.press("s")
+
+  // This goes from the last pin to the middle of the sheet, and on to (450, 440).
+  tab.press("tab")
+  for key in ["shift+left", "shift+up", "up"] { tab.press(key) }
+  expect trail_shown(tab) == ["C", "B", "A", "C"] and subject(tab).contains("on target")
+}
+
 test "Next stray shows a stray while the mouse rests on another footprint" {
   tab = open_tab("/")
   tab.click("Skip to the end")
