@@ -8,7 +8,8 @@ ammonite, lace, a star, a fern or a dragon.
   not follow it. The tracing paper shows where the open card would carry the picture.
 - **Let it hop,** or take one hop at a time, or skip to the end.
 - **Read the dust.** Strays are red and gaps are yellow. Point at a footprint to see the last four
-  cards that put it there, or pick a pair of cards to see the strays that it made.
+  cards that put it there, or pick a pair of cards to see the strays that it made. With a keyboard,
+  Tab past the pins to a magnifying glass, and move that with the arrow keys.
 - **Draw your own** in the Sketchbook, save it as a picture, or send it to a friend as a puzzle.
 
 Your cards and matches are kept in the browser, and tabs that are open on one plate share its cards.

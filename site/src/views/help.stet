@@ -39,7 +39,10 @@ pub view Help() {
       </ul>
       <h3>"Keys"</h3>
       <shortcuts.Sheet commands={commands.all}/>
-      <p>"The arrow keys move a pin that has the focus, and go further with Shift."</p>
+      <p>
+        "The arrow keys move a pin that has the focus, and go further with Shift. After a run, Tab "
+        "goes on from the last pin to a magnifying glass, which they move over the footprints."
+      </p>
       <footer><button class="primary" on.click={@is_open = false}>"Close"</button></footer>
     </dialog.Dialog>
   }

@@ -3,6 +3,7 @@ import ../rules/deck { Card }
 import ../rules/pegs
 import ../state/desk
 import ../state/grip
+import ./arrows
 
 pub view Pins() {
   <g class="pegs" class.offered={grip.held_letter is not none}>
@@ -13,18 +14,9 @@ pub view Pins() {
 
 view Pushpin(card: Card) {
   fn nudge(event: KeyEvent) {
-    (right, down) = match event.key {
-      "ArrowLeft" => (-1, 0)
-      "ArrowRight" => (1, 0)
-      "ArrowUp" => (0, -1)
-      "ArrowDown" => (0, 1)
-      else => return
-    }
-
-    event.prevent_default()
-    steps = if event.shift { 5 } else { 1 }
+    (right, down) = arrows.steps_of(event) else return
     desk.select(card.letter)
-    desk.move_pin(card.letter, pegs.nudged(card.pin, steps * right, steps * down, desk.peg_places))
+    desk.move_pin(card.letter, pegs.nudged(card.pin, right, down, desk.peg_places))
   }
 
   // Chromium ignores touch-action inside an <svg>. Preventing the touch keeps a drag from turning

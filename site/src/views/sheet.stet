@@ -6,6 +6,7 @@ import ../state/inquest
 import ../state/outing
 import ./dust { Dust }
 import ./flea { Flea }
+import ./lens { Lens }
 import ./paint { Engraving }
 import ./pins { Pins }
 import ./route { Route }
@@ -60,6 +61,7 @@ pub view Sheet() {
     >
       <Route/>
       <Pins/>
+      if outing.is_finished { <Lens/> }
       <Flea/>
     </svg>
   </div>
