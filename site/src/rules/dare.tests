@@ -25,6 +25,20 @@ test "one lucky trial doesn't make a split deck fair" {
   expect flaw_in(deck) == some(:unrepeatable) and from_link(deck_code.write(deck)) is none
 }
 
+// Each of these wins three trials by luck. The bans of the first split it in two, and its own cards
+// match it 24 times in 40. The second hovers at the pass mark, and they match it 3 times in 40.
+const lucky_codes: List<Text> = [
+  "000e0000fc02b500b4010e05022d015200b4020d03023e012500b4",
+  "0009400080013100b4010e0101de013200b402050101ce0076009b03000101fd022800dc0402000183028900b4050c000133037c00b406024400df00a900c3",
+]
+
+test "a deck that wins three trials by luck isn't sent, but a link that was sent still opens" {
+  code = each(lucky_codes)
+  deck = deck_code.parse(code) else panic("it's a deck")
+  expect flaw_in(deck) is not none
+  expect from_link(code) == some(deck)
+}
+
 test "a link can't ask for a turn that the slider skips" {
   var deck = Puzzle.of(:fern).answer
   expect from_link(deck_code.write(deck)) == some(deck)
