@@ -1,7 +1,10 @@
-import ./deck { deck_with }
+import random { Rng }
+import ./deck { Letter, deck_with }
+import ./hop { Stride }
 import ./plates { Plate }
+import ./run { run_of }
 import ./sketch
-import ./spot { Pin }
+import ./spot { Coordinate, Pin }
 
 test "the plates and the surprises are all fair puzzles" {
   set_time_limit(2m)
@@ -37,6 +40,57 @@ test "a deck that wins three trials by luck isn't sent, but a link that was sent
   deck = deck_code.parse(code) else panic("it's a deck")
   expect flaw_in(deck) is not none
   expect from_link(code) == some(deck)
+}
+
+// A friend who finds the very same cards has to match the picture, run after run. Enough of the
+// decks have to be sent, or refusing them all would pass.
+fn expect_fair_if_sent(decks: [Deck], least_sent: Int) {
+  sent = decks.filter(deck => flaw_in(deck) is none)
+  expect sent.size >= least_sent
+  for deck in sent {
+    target = Target.of(deck) else panic("it has a dead end")
+    for seed in 100..120 {
+      expect target.judge(run_of(deck, hops_in_a_run, seed: seed)).is_match()
+    }
+  }
+}
+
+// Two to four cards, with so many bans that they often fall into parts.
+fn tangled_deck(edit rng: Rng) -> Deck {
+  letters = Letter.all[..rng.between(2, 4)]
+  var cards = List<Card>()
+  for letter in letters {
+    pin = Pin { x: rng.between(100, 900), y: rng.between(100, 900) }
+    stride = Stride.all[rng.below(Stride.all.size)]
+    bans = letters.filter(next => next != letter and rng.below(5) > 0)
+    cards.push(Card { letter, pin, stride, bans })
+  }
+
+  Deck.of(cards) else panic("it's a deck")
+}
+
+test "however its bans divide it, a deck that's sent is matched by its own cards" {
+  set_time_limit(3m)
+  var rng = random.new(1)
+  expect_fair_if_sent(List.filled_by(60, _ => tangled_deck(edit rng)), 10)
+}
+
+// Two cards that turn, moved right until about this many of 40,000 footprints fall off the sheet.
+fn overhanging_deck(overhang: Size, edit rng: Rng) -> Deck? {
+  cards = [(Letter.a, 400), (Letter.b, 600)].map(((letter, y)) => {
+    Card { letter, pin: Pin { x: 500, y }, stride: :quarter, turn: 5 * rng.between(-12, 12) }
+  })
+
+  across = (try Target.of(try Deck.of(cards))).spots.map(spot => spot.x).sorted()
+  x = try Coordinate.of(try (1500.0 - across[across.size - overhang]).round().to_int())
+  Deck.of(cards.map(card => Card { ..card, pin: Pin { ..card.pin, x } }))
+}
+
+test "however near the pass mark it comes, a deck that's sent is matched by its own cards" {
+  set_time_limit(3m)
+  var rng = random.new(1)
+  decks = List.filled_by(40, i => overhanging_deck(100 + 3 * i, edit rng)).filter_map(it => it)
+  expect_fair_if_sent(decks, 5)
 }
 
 test "a link can't ask for a turn that the slider skips" {
