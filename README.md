@@ -34,7 +34,7 @@ In site/src, rules/ has plain functions and their claims, state/ has the vars, a
 | The counts and the verdict belong to the cards on show. | Three functions can change the cards or the plate, and each leaves no run and no verdict when it does. A run that starts on a swept sheet has the cards on show. Editing, adding or removing a card leaves the other cards alone, but for bans on a card that has gone. | That they stay in step from then on, and that the canvas is wiped. |
 | Strays reveal the cards that put them there. | A footprint's trail has the last four hops made, in order and joined up, or all of them if there were fewer. Each stray is listed under its own last two cards, beside the number of times that those were played. | The ranking of pairs, that their totals leave out the warm-up, and which footprint the pointer finds. |
 | The dust is compared with the target. | A target is the dust of a run of the deck that it's given. After the first 40, a footprint is a stray just when none of that dust is close. The gaps are the target's spots with no judged footprint close. Each score is the thousandths that are right, rounded down, and a match is just when both reach 99.5%. No plate is sealed without a verdict that's a match. | That the page judges the finished run against the open plate's target, seals that plate, and shows those scores. |
-| A dare has been tried before it's sent. | A deck is called fair just when three trial runs match it. A link opens only a fair deck, and the button copies one only after that check has passed. | That the link holds the deck that was checked. |
+| A dare has been tried before it's sent. | A deck is called fair just when three trial runs match it, and a run that opens with each of its cards scores 99.6% on both counts. The button copies a link only after that check has passed. A link opens only a deck that wins the three trials, and always opens a fair one whose turns the slider can set. | That the link holds the deck that was checked, and that later runs match it too. |
 
 All that's drawn is only tested, and so are the pace, undo, saving and the code in a link. Tests also
 check that each plate can be matched with the page's controls, and that its answer stops matching if
@@ -61,8 +61,9 @@ Apart from the one about hopping, the proofs say nothing of a call that panics.
   Any cards that do that will do.
 - Changing a card sweeps the dust away, so the counts always belong to the cards on show.
 - Undo goes back as far as the last reload, change of plate, or change to these cards in another tab.
-- A sketch can be sent as a puzzle only if three trial runs of its own cards match it. Bans that
-  split a deck in two can pass by luck, and the friend may then have to hop more than once.
+- A sketch can be sent as a puzzle only if its own cards match it with a little to spare, whichever
+  is played first. Those are trial runs, so the right cards can still miss once in a while. A link
+  is held to less, so that old ones go on opening, and those may need a few tries.
 
 ## Stet's parts
 

@@ -3,29 +3,53 @@ import ./deck { Card, Deck }
 import ./deck_code
 import ./puzzle { Puzzle }
 import ./run { Run }
-import ./verdict { Target, hops_in_a_run }
+import ./verdict { Target, hops_in_a_run, pass_mark }
 
 pub type Flaw = dead_end | off_the_sheet | unrepeatable
 
-// Why nobody could solve this deck as a puzzle, if that's so.
+// Why a friend might not match this deck even with its own cards, if that's so.
 pub fn flaw_in(deck: Deck) -> Flaw? {
   claim (result == some(:dead_end)) == not deck.dead_ends().is_empty()
   claim (result is none)
     == (Target.of(deck) is some(target)
-      and (every seed in 1..=3 {
-        trial_run(deck, seed) is some(run) and target.judge(run).is_match()
-      }))
+      and wins_three_trials(deck, target)
+      and wins_every_opening(deck, target))
 
   target = Target.of(deck) else return :dead_end
+  if wins_three_trials(deck, target) and wins_every_opening(deck, target) { return none }
+  if target.spots.all(spot => spot.is_on_sheet()) { :unrepeatable } else { :off_the_sheet }
+}
 
-  // Bans can split a deck in parts that never meet, and then each run draws just one of them.
+// This is all that a link is held to. Asking more of it would break links that are out in the
+// world.
+fn wins_three_trials(deck: Deck, target: Target) -> Bool {
+  claim result == (every seed in 1..=3 {
+    trial_run(deck, seed) is some(run) and target.judge(run).is_match()
+  })
+
   for seed in 1..=3 {
-    run = trial_run(deck, seed) else return :dead_end
-    if target.judge(run).is_match() { continue }
-    return if target.spots.all(spot => spot.is_on_sheet()) { :unrepeatable } else { :off_the_sheet }
+    run = trial_run(deck, seed) else return false
+    if not target.judge(run).is_match() { return false }
   }
 
-  none
+  true
+}
+
+// Bans can split a deck in parts that never meet, and then a run draws just the part that it opens
+// in. And a deck that only just reaches the pass mark falls short of it on another day.
+fn wins_every_opening(deck: Deck, target: Target) -> Bool {
+  claim result == (every first in 0..deck.cards.size {
+    opening_run(deck, first) is some(run)
+      and target.judge(run).accuracy() >= 996
+      and target.judge(run).coverage() >= 996
+  })
+
+  for first in 0..deck.cards.size {
+    verdict = target.judge(opening_run(deck, first) else return false)
+    if min(verdict.accuracy(), verdict.coverage()) <= pass_mark { return false }
+  }
+
+  true
 }
 
 fn trial_run(deck: Deck, seed: Int) -> Run? {
@@ -37,15 +61,37 @@ fn trial_run(deck: Deck, seed: Int) -> Run? {
   run
 }
 
-// The deck in a link, if it's a fair puzzle.
+// The seeds from 0 to 3 are taken by the target and the three trials.
+fn opening_run(deck: Deck, first: Size) -> Run? {
+  require first < deck.cards.size
+  claim (result is none) == not deck.dead_ends().is_empty()
+  claim if result is some(run) {
+    run.cards == deck.cards and run.hops() == 40_000 and run.footprints[0].card == first
+  }
+
+  var run = try Run.opening_with(deck, first, 4 + first)
+  run.hop_until(hops_in_a_run)
+  run
+}
+
+// The deck in a link, if the page's sliders can set it and its own cards can match it.
 pub fn from_link(code: Str) -> Deck? {
   claim if result is some(deck) {
-    deck_code.parse(code) == some(deck) and flaw_in(deck) is none
+    deck_code.parse(code) == some(deck)
+      and Target.of(deck) is some(target)
+      and wins_three_trials(deck, target)
+  }
+
+  // Whatever is fit to send can be opened.
+  claim if deck_code.parse(code) is some(deck) and suits_sliders(deck) and flaw_in(deck) is none {
+    result == some(deck)
   }
 
   deck = try deck_code.parse(code)
-  if deck.cards.all(card => card.turn % 5 == 0) and flaw_in(deck) is none { deck } else { none }
+  if suits_sliders(deck) and wins_three_trials(deck, try Target.of(deck)) { deck } else { none }
 }
+
+fn suits_sliders(deck: Deck) -> Bool { deck.cards.all(card => card.turn % 5 == 0) }
 
 // The friend is given the pins, and has to find the hops and the bans.
 pub fn puzzle_for(answer: Deck) -> Puzzle {

@@ -57,6 +57,18 @@ pub fn Run.of(deck: Deck, seed: Int) -> Run? {
   Run { cards: deck.cards, footprints: [], counts: List.filled(deck.cards.size, 0), next, rng }
 }
 
+// A run whose first card isn't left to chance. No ban comes before it, so it could be any of them.
+pub fn Run.opening_with(deck: Deck, first: Size, seed: Int) -> Run? {
+  require first < deck.cards.size
+  claim (result is none) == not deck.dead_ends().is_empty()
+  claim if result is some(run) {
+    run.cards == deck.cards and run.footprints.is_empty() and run.next == first
+  }
+
+  run = try Run.of(deck, seed)
+  Run { ..run, next: first }
+}
+
 pub fn Run.hops(self) -> Size { @footprints.size }
 
 // Where the flea stood before the hop with this index.

@@ -9,7 +9,7 @@ import ../state/desk
 table excuse(flaw: Flaw) -> Str {
   :dead_end      => "One card is a dead end, so the flea can't draw this."
   :off_the_sheet => "Some footprints fall off the sheet, where nobody could match them. Move the pins inward."
-  :unrepeatable  => "These cards draw a different picture each time, so nobody could match it."
+  :unrepeatable  => "These cards can draw a different picture each time, so even they might not match it."
 }
 
 pub view DareButton() {
