@@ -53,6 +53,21 @@ test "a broken link says so, and opens the first plate" {
   expect open_tab("/").count(css(".toast")) == 0
 }
 
+// What follows the "?" in a link to the first sketch.
+fn query_of_a_dare() -> Text {
+  sender = open_tab("/", browser: "sender")
+  open_leaf(sender, "Sketchbook")
+  sender.click("Dare a friend to match it")
+  (sender.copied() else panic("no link was copied")).cut('?').1 else panic("it has no query")
+}
+
+test "a link that has lost its last card says so" {
+  query = query_of_a_dare()
+  tab = open_tab("/?{query[..query.size - 18]}")
+  expect tab.has_text(css(".toast"), "It may have been cut short")
+    and tab.is_visible("The Triangle")
+}
+
 test "a matched picture can be saved" {
   tab = open_tab("/")
   mend_triangle(tab)
