@@ -68,6 +68,19 @@ test "a link that has lost its last card says so" {
     and tab.is_visible("The Triangle")
 }
 
+test "wherever its cards are cut short, a link says so and opens no puzzle" {
+  set_time_limit(3m)
+  query = query_of_a_dare()
+  tab = open_tab("/?{query}")
+  expect tab.is_visible("The Dare") and tab.count(css(".toast")) == 0
+
+  // Six divides a card's length, so this cuts both between the cards and within them.
+  for lost in 6..=query.size - 1 by 6 {
+    tab.visit("/?{query[..query.size - lost]}")
+    expect tab.count(css(".toast"), showing: "cut short") == 1 and not tab.is_visible("The Dare")
+  }
+}
+
 test "a matched picture can be saved" {
   tab = open_tab("/")
   mend_triangle(tab)
