@@ -64,6 +64,8 @@ Apart from the one about hopping, the proofs say nothing of a call that panics.
 - A sketch can be sent as a puzzle only if its own cards match it with a little to spare, whichever
   is played first. Those are trial runs, so the right cards can still miss once in a while. A link
   is held to less, so that old ones go on opening, and those may need a few tries.
+- A link says how many cards it has, so one that's cut short is refused. Older links don't, and one
+  of those that's cut between two cards opens as a smaller puzzle.
 
 ## Stet's parts
 

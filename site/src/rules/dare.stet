@@ -74,20 +74,26 @@ fn opening_run(deck: Deck, first: Size) -> Run? {
   run
 }
 
-// The deck in a link, if the page's sliders can set it and its own cards can match it.
-pub fn from_link(code: Str) -> Deck? {
+// A code that's cut short between two cards is still a deck, so a link first says how many it has.
+pub fn query_for(deck: Deck) -> Text { "cards={deck.cards.size}&dare={deck_code.write(deck)}" }
+
+// The deck in a link, if it's all there, the page's sliders can set it and its own cards can match
+// it. Older links have no `size`.
+pub fn from_link(code: Str, size: Int? = none) -> Deck? {
   claim if result is some(deck) {
     deck_code.parse(code) == some(deck)
+      and (size is none or size == some(deck.cards.size))
       and Target.of(deck) is some(target)
       and wins_three_trials(deck, target)
   }
 
   // Whatever is fit to send can be opened.
   claim if deck_code.parse(code) is some(deck) and suits_sliders(deck) and flaw_in(deck) is none {
-    result == some(deck)
+    result == some(deck) or (size is some(sent) and sent != deck.cards.size)
   }
 
   deck = try deck_code.parse(code)
+  if size is some(sent) and sent != deck.cards.size { return none }
   if suits_sliders(deck) and wins_three_trials(deck, try Target.of(deck)) { deck } else { none }
 }
 

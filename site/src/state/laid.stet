@@ -9,7 +9,7 @@ import ./outing
 import ./progress
 
 // The deck in a friend's link.
-pub live dared = dare.from_link(router.query("dare") else "")
+pub live dared = dare.from_link(router.query("dare") else "", size: router.query("cards")?.to_int())
 
 pub var leaf = first_leaf()
 pub var deck = cards_left_on(@leaf)

@@ -3,7 +3,6 @@ import browser
 import icons { Icon }
 import widgets/toasts
 import ../rules/dare { Flaw }
-import ../rules/deck_code
 import ../state/desk
 
 table excuse(flaw: Flaw) -> Str {
@@ -26,7 +25,7 @@ pub view DareButton() {
       return
     }
 
-    link = "{window.location.origin}{window.location.pathname}?dare={deck_code.write(desk.deck)}"
+    link = "{window.location.origin}{window.location.pathname}?{dare.query_for(desk.deck)}"
     if await Clipboard.write(link) {
       toasts.show(
         "Link copied. Your friend gets the picture and the pins, but not the hops.",

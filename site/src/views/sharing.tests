@@ -74,11 +74,17 @@ test "wherever its cards are cut short, a link says so and opens no puzzle" {
   tab = open_tab("/?{query}")
   expect tab.is_visible("The Dare") and tab.count(css(".toast")) == 0
 
-  // Six divides a card's length, so this cuts both between the cards and within them.
-  for lost in 6..=query.size - 1 by 6 {
+  // Each of the four cards takes 18 characters, so this cuts both between the cards and within
+  // them.
+  for lost in 6..=4 * 18 by 6 {
     tab.visit("/?{query[..query.size - lost]}")
     expect tab.count(css(".toast"), showing: "cut short") == 1 and not tab.is_visible("The Dare")
   }
+}
+
+test "an older link, which doesn't say how many cards it has, still opens" {
+  tab = open_tab("/?dare=0008000046037000b401080003a2037000b402080001f4008700b4")
+  expect tab.is_visible("The Dare") and cards_shown(tab).size == 3
 }
 
 test "a matched picture can be saved" {
