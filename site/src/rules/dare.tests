@@ -12,6 +12,10 @@ test "the plates and the surprises are all fair puzzles" {
   for seed in 0..30 { expect flaw_in(sketch.surprise(seed)) is none }
 }
 
+test "a surprise's six cards aren't two rings that never meet" {
+  expect flaw_in(sketch.surprise(58)) is none
+}
+
 test "a deck that nobody could match is refused, with the reason" {
   expect flaw_in(deck_with([[:a]])) == some(:dead_end)
   expect flaw_in(deck_with([[:b, :c], [:a, :c], [:a, :b]])) == some(:unrepeatable)
