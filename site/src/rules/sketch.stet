@@ -18,7 +18,8 @@ pub fn first_sketch() -> Deck {
   deck_of(cards)
 }
 
-// A deck that's likely to be pretty. It has no dead end, and its dust fits the sheet.
+// A deck that's likely to be pretty. Its cards all lead to one another, and its dust fits the
+// sheet.
 pub fn surprise(seed: Int) -> Deck {
   var rng = random.new(seed)
   loop {
@@ -45,13 +46,21 @@ fn whirl(edit rng: Rng) -> List<Card> {
 // A ring of cards, each of which bans the ones that are certain steps further round.
 fn doily(edit rng: Rng) -> List<Card> {
   petals = rng.between(4, 7)
-  banned_steps = rng.sample(List.filled_by(petals, step => step), petals - 3)
+  banned_steps = steps_to_ban(petals, edit rng)
   var cards = rosette(petals, :half, pick([0, 0, 180, any_turn(edit rng)], edit rng))
   for i in 0..petals {
     for step in banned_steps { cards[i].set_allowed(Letter.all[(i + step) % petals], false) }
   }
 
   cards
+}
+
+// Any three steps lead all round a ring of up to seven, except for the even steps of a ring of six.
+fn steps_to_ban(petals: Int, edit rng: Rng) -> List<Int> {
+  loop {
+    steps = rng.sample(List.filled_by(petals, step => step), petals - 3)
+    if steps.sorted() != [1, 3, 5] { return steps }
+  }
 }
 
 // A relative of the fern, which curls further.
