@@ -88,16 +88,17 @@ pub fn from_link(code: Str, size: Int? = none) -> Deck? {
   }
 
   // Whatever is fit to send can be opened.
-  claim if deck_code.parse(code) is some(deck) and suits_sliders(deck) and flaw_in(deck) is none {
-    result == some(deck) or (size is some(sent) and sent != deck.cards.size)
+  claim if deck_code.parse(code) is some(deck) and flaw_in(deck) is none {
+    result == some(deck)
+      or (size is some(sent) and sent != deck.cards.size)
+      or (any card in deck.cards { card.turn % 5 != 0 })
   }
 
   deck = try deck_code.parse(code)
   if size is some(sent) and sent != deck.cards.size { return none }
-  if suits_sliders(deck) and wins_three_trials(deck, try Target.of(deck)) { deck } else { none }
+  if deck.cards.any(card => card.turn % 5 != 0) { return none }
+  if wins_three_trials(deck, try Target.of(deck)) { deck } else { none }
 }
-
-fn suits_sliders(deck: Deck) -> Bool { deck.cards.all(card => card.turn % 5 == 0) }
 
 // The friend is given the pins, and has to find the hops and the bans.
 pub fn puzzle_for(answer: Deck) -> Puzzle {
