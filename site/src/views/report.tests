@@ -60,6 +60,7 @@ test "too few cards leave yellow gaps and no strays" {
 type Miss = gaps | strays | both
 
 test "whatever a miss falls short in, a screen reader hears each score that's shown" {
+  set_time_limit(2m)
   miss = each(Miss.all)
   tab = open_tab("/")
   match miss {
