@@ -22,19 +22,32 @@ The page is written in Stet, whose pages are experimental, and it has been tried
 
 In site/src, rules/ has plain functions and their claims, state/ has the vars, and views/ draws them.
 
+## Open questions
+
+- **Should a sketch outlast Surprise me and Start over?** Only Undo brings it back, and a reload or a
+  look at another plate forgets the undo steps. The page could keep them, or keep several sketches.
+- **Should saves outlast a crash?** A browser that's killed can lose the last minute of them. Stet's
+  `:unsent` area wouldn't, but what people have saved may have to be moved there.
+- **Should a trail stop at the sheet's edge?** One that leaves the sheet is drawn over the cards and
+  buttons. Clipping it would hide the trails of strays that are off the sheet.
+- **Should a dare that's already solved be sent?** If every card goes half way with no turn and no
+  ban, the friend is dealt the answer.
+- **Should a pin ignore a very small drag?** A tap that slips by a pixel can move it, which sweeps the
+  dust. And a drag that ends where it began leaves an undo step that changes no card.
+
 ## The rules, and how they're kept
 
 | Rule | Proved, for every deck | Only tested |
 |-|-|-|
 | The flea chooses only among the cards allowed. | No card is ever played straight after one that forbids it. Setting a ban changes no other. | That the buttons set the right bans, and that the cards shown as drawn and barred are the right ones. |
-| Each allowed card gets its share. | It holds a ticket for each thousandth of the picture in its copy, and at least 30, which is never less than 1 in 163 of them all. Each ticket belongs to one card. | That the ticket is drawn evenly from them all. |
+| Each allowed card gets its share. | It holds a ticket for each thousandth of the picture in its copy, and at least 30, which is never less than 1 in 163 of them all. Each ticket belongs to one card. | That the flea draws by those tickets, and evenly from them all. |
 | A card with no successor is flagged before starting. | The letters to flag are exactly those of the cards that forbid every card, and a run is refused just when there's one. A flea that has started always has a card that it may play, and hopping never panics. | The flags, the message and the disabled buttons. |
 | Every hop shrinks distances. | Each footprint is where its card carries the one before. Two spots end up at most 0.906 times as far apart, give or take a ten-thousandth of the sheet for rounding, and a hop leaves the flea as far from the pin as its card says, up to rounding. That holds within fifty sheets of the corner, which the flea never leaves. It rests on a table of sines and cosines, which is checked as it's built. | That a hop turns just as much as its card says. |
 | The counts add up to the hops made. | The count that each card looks up is the number of footprints that it made, and their sum is the number of hops. Hopping on changes no earlier footprint. | That the cards and the tally show those counts. |
 | The counts and the verdict belong to the cards on show. | Three functions can change the cards or the plate, and each leaves no run and no verdict when it does. A run that starts on a swept sheet has the cards on show. Editing, adding or removing a card leaves the other cards alone, but for bans on a card that has gone. | That they stay in step from then on, and that the canvas is wiped. |
 | Strays reveal the cards that put them there. | A footprint's trail has the last four hops made, in order and joined up, or all of them if there were fewer. Each stray is listed under its own last two cards, beside the number of times that those were played. | The ranking of pairs, that their totals leave out the warm-up, and which footprint the pointer finds. |
 | The dust is compared with the target. | A target is the dust of a run of the deck that it's given. After the first 40, a footprint is a stray just when none of that dust is close. The gaps are the target's spots with no judged footprint close. Each score is the thousandths that are right, rounded down, and a match is just when both reach 99.5%. No plate is sealed without a verdict that's a match. | That the page judges the finished run against the open plate's target, seals that plate, and shows those scores. |
-| A dare has been tried before it's sent. | A deck is called fair just when three trial runs match it, and a run that opens with each of its cards scores 99.6% on both counts. The button copies a link only after that check has passed. A link opens only a deck that wins the three trials, and always opens a fair one whose turns the slider can set. | That the link holds the deck that was checked, and that later runs match it too. |
+| A dare has been tried before it's sent. | A deck is called fair just when three trial runs match it, and a run that opens with each of its cards scores 99.6% on both counts. The button copies a link only after that check has passed. A link opens only a deck that wins the three trials and has as many cards as the link says. If it reads as such a deck, which is fair and has turns that the slider can set, it opens. | That the link holds the deck that was checked, and that later runs match it too. |
 
 All that's drawn is only tested, and so are the pace, undo, saving and the code in a link. Tests also
 check that each plate can be matched with the page's controls, and that its answer stops matching if
