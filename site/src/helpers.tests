@@ -29,6 +29,11 @@ pub fn pin_place(tab: BrowserTab, letter: Str) -> Text {
   tab.attribute("Pin {letter}", "transform") else panic("the pin has no place")
 }
 
+// All that can be changed about the cards.
+pub fn laid_out(tab: BrowserTab) -> List<Text> {
+  cards_shown(tab) + tab.texts(css(".pin")).map(letter => pin_place(tab, letter))
+}
+
 // Takes the pin whose point is at `from` by its head, and lets go with its point at `to`.
 pub fn drag_pin(tab: BrowserTab, from: (F64, F64), to: (F64, F64)) {
   tab.point_at(sheet(), from.0, from.1 - 40.0)

@@ -1,5 +1,5 @@
 import test_tabs { BrowserTab, css, open_tab, wait }
-import ../helpers { cards_shown, counts_shown, drag_pin, hops_shown, open_leaf, pin_place }
+import ../helpers { counts_shown, drag_pin, hops_shown, laid_out, open_leaf }
 
 with test_tabs
 
@@ -52,10 +52,6 @@ fn hop_until(tab: BrowserTab, stage: Stage) {
   tab.click("Let it hop")
   wait(2s)
   if stage == :paused { tab.click("Pause") }
-}
-
-fn laid_out(tab: BrowserTab) -> List<Text> {
-  cards_shown(tab) + tab.texts(css(".pin")).map(letter => pin_place(tab, letter))
 }
 
 fn is_swept(tab: BrowserTab) -> Bool {
