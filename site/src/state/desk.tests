@@ -149,7 +149,7 @@ test "the cards, flags, counts and undo agree with a plain model" {
   for step in 1..=200 {
     if step % 100 == 0 {
       tab.reload()
-      model = Model { cards: model.cards }
+      model.played = []
     } else {
       take_a_step(tab, edit model, edit rng)
     }
@@ -158,7 +158,7 @@ test "the cards, flags, counts and undo agree with a plain model" {
   }
 }
 
-test "two tabs on one plate share its cards, and neither can undo the other's work" {
+test "two tabs on one plate share its cards and its steps" {
   set_time_limit(2m)
   var rng = random.new(1)
   var models = [first_model(), first_model()]
@@ -170,7 +170,7 @@ test "two tabs on one plate share its cards, and neither can undo the other's wo
     for _ in 0..3 {
       take_a_step(tabs[busy], edit models[busy], edit rng)
       if models[idle].cards != models[busy].cards {
-        models[idle] = Model { cards: models[busy].cards }
+        models[idle] = Model { ..models[busy], played: [] }
       }
 
       for at, tab in tabs { expect_agreement(tab, models[at]) }

@@ -1,5 +1,6 @@
+import random
 import test_tabs { BrowserTab, open_blank_tab, open_tab }
-import ../helpers { cards_shown, laid_out, open_card, open_leaf }
+import ../helpers { cards_shown, laid_out, open_card, open_leaf, pin_place }
 
 with test_tabs
 
@@ -60,4 +61,76 @@ test "what was saved before there were steps opens with none, and Undo goes back
   expect tab.is_enabled("Undo")
   tab.click("Undo")
   expect turns(tab) == ["35° clockwise", "no turn"] and tab.is_disabled("Undo")
+}
+
+// All the cards that a leaf has had, oldest first, and which of them are on show.
+data Timeline { versions: List<List<Text>>, at: Int = 0 }
+
+// Two plates, the Sketchbook and two dares, each with the address that puts it on the shelf.
+const places: List<(Text, Text)> = [
+  ("Triangle", "/"),
+  ("Dragon", "/"),
+  ("Sketchbook", "/"),
+  ("Dare", "/?dare=0008000046037000b401080003a2037000b4"),
+  ("Dare", "/?dare=0008000046037000b401080001f4008700b4"),
+]
+
+test "each leaf's steps go through just its own cards, across tabs, plates and reloads" {
+  set_time_limit(3m)
+  var rng = random.new(each(1..=2))
+  var timelines = Map<Int, Timeline>()
+  tabs = [open_tab("/"), open_tab("/")]
+  for _ in 0..20 {
+    (tab, place) = (tabs[rng.below(2)], rng.below(places.size))
+    (title, address) = places[place]
+    if title == "Dare" or rng.below(3) == 0 { tab.visit(address) }
+    open_leaf(tab, title)
+    edit line = timelines.get_or_insert(place, Timeline { versions: [laid_out(tab)] })
+    for _ in 0..6 {
+      expect laid_out(tab) == line.versions[line.at]
+      expect tab.is_enabled("Undo") == (line.at > 0)
+      expect tab.is_enabled("Redo") == (line.at < line.versions.size - 1)
+      match rng.below(8) {
+        0 | 1 => {
+          tab.press("ctrl+z")
+          line.at = max(line.at - 1, 0)
+          continue
+        }
+        2 => {
+          tab.press("ctrl+shift+z")
+          line.at = min(line.at + 1, line.versions.size - 1)
+          continue
+        }
+        3 if title == "Sketchbook" => tab.click("Surprise me")
+        4 if tab.is_enabled("Start over") => tab.click("Start over")
+        5 => tab.press_in("Pin A", "up")
+        else => tab.type("Turn", "{5 * rng.below(30)}")
+      }
+
+      if laid_out(tab) != line.versions[line.at] {
+        line.versions = line.versions[..line.at + 1] + [laid_out(tab)]
+        line.at += 1
+      }
+    }
+  }
+
+  expect timelines.size == places.size
+}
+
+test "the last 100 steps can all be undone and redone, with a reload between" {
+  set_time_limit(3m)
+  tab = open_tab("/")
+  tab.click("Tracing paper")
+  for _ in 0..80 { tab.press_in("Pin A", "up") }
+  for _ in 0..25 { tab.press("right") }
+  for (button, place) in [("Undo", "translate(70 830)"), ("Redo", "translate(320 80)")] {
+    tab.reload()
+    tab.click("Tracing paper")
+    for _ in 0..100 {
+      expect tab.is_enabled(button)
+      tab.click(button)
+    }
+
+    expect tab.is_disabled(button) and pin_place(tab, "A") == place
+  }
 }
