@@ -70,3 +70,18 @@ test "the help opens and closes" {
   tab.press("escape")
   expect tab.count(css("dialog")) == 0
 }
+
+test "a pin that's dragged away and back leaves Undo and Redo as they were" {
+  tab = open_tab("/")
+  tab.type("Turn", "35")
+  tab.click("Undo")
+  tab.point_at(sheet(), 70.0, 840.0)
+  tab.pointer_down()
+  tab.point_at(sheet(), 500.0, 460.0)
+  expect pin_place(tab, "A") == "translate(500 500)"
+  tab.point_at(sheet(), 70.0, 840.0)
+  tab.pointer_up()
+  expect tab.is_disabled("Undo") and tab.is_enabled("Redo")
+  tab.click("Redo")
+  expect cards_shown(tab)[0] == "Card A: 1/2 of the way, 35° clockwise"
+}
