@@ -12,7 +12,10 @@ ammonite, lace, a star, a fern or a dragon.
   Tab past the pins to a magnifying glass, and move that with the arrow keys.
 - **Draw your own** in the Sketchbook, save it as a picture, or send it to a friend as a puzzle.
 
-Your cards and matches are kept in the browser, and tabs that are open on one plate share its cards.
+Your cards and matches are kept in the browser, and so are the last 100 steps to undo and redo on
+each plate, each dare and the Sketchbook. Tabs that are open on one plate share its cards and its
+steps. A browser that's killed can lose the last minute of what was saved.
+
 The page is written in Stet, whose pages are experimental, and it has been tried only in Chromium.
 
     stet run --watch    # serves it at http://127.0.0.1:8080, and needs Node 22.15 or later
@@ -24,16 +27,12 @@ In site/src, rules/ has plain functions and their claims, state/ has the vars, a
 
 ## Open questions
 
-- **Should a sketch outlast Surprise me and Start over?** Only Undo brings it back, and a reload or a
-  look at another plate forgets the undo steps. The page could keep them, or keep several sketches.
-- **Should saves outlast a crash?** A browser that's killed can lose the last minute of them. Stet's
-  `:unsent` area wouldn't, but what people have saved may have to be moved there.
 - **Should a trail stop at the sheet's edge?** One that leaves the sheet is drawn over the cards and
   buttons. Clipping it would hide the trails of strays that are off the sheet.
 - **Should a dare that's already solved be sent?** If every card goes half way with no turn and no
   ban, the friend is dealt the answer.
 - **Should a pin ignore a very small drag?** A tap that slips by a pixel can move it, which sweeps the
-  dust. And a drag that ends where it began leaves an undo step that changes no card.
+  dust.
 
 ## The rules, and how they're kept
 
@@ -48,8 +47,9 @@ In site/src, rules/ has plain functions and their claims, state/ has the vars, a
 | Strays reveal the cards that put them there. | A footprint's trail has the last four hops made, in order and joined up, or all of them if there were fewer. Each stray is listed under its own last two cards, beside the number of times that those were played. | The ranking of pairs, that their totals leave out the warm-up, and which footprint the pointer finds. |
 | The dust is compared with the target. | A target is the dust of a run of the deck that it's given. After the first 40, a footprint is a stray just when none of that dust is close. The gaps are the target's spots with no judged footprint close. Each score is the thousandths that are right, rounded down, and a match is just when both reach 99.5%. No plate is sealed without a verdict that's a match. | That the page judges the finished run against the open plate's target, seals that plate, and shows those scores. |
 | A dare has been tried before it's sent. | A deck is called fair just when three trial runs match it, and a run that opens with each of its cards scores 99.6% on both counts. The button copies a link only after that check has passed. A link opens only a deck that wins the three trials and has as many cards as the link says. If it reads as such a deck, which is fair and has turns that the slider can set, it opens. | That the link holds the deck that was checked, and that later runs match it too. |
+| Undo brings back the cards that this plate had, and never another's. | A change puts the cards from before it last among the steps, and only steps older than the last 100 are dropped. One that ends as it began leaves Undo and Redo as they were. Undo and Redo each move by one step if there is one, and lose or reorder none. Beginning, undoing or redoing a step touches no other plate's saved cards or steps. | That each change on the page begins a step on the open plate, that the page shows the cards that come back, and that steps outlast a reload and reach other tabs. |
 
-All that's drawn is only tested, and so are the pace, undo, saving and the code in a link. Tests also
+All that's drawn is only tested, and so are the pace, saving and the code in a link. Tests also
 check that each plate can be matched with the page's controls, and that its answer stops matching if
 one slider is a notch off or any ban is lifted.
 
@@ -73,7 +73,9 @@ Apart from the one about hopping, the proofs say nothing of a call that panics.
   distances are taken across and down, on a grid, and nothing off the sheet is close to anything.
   Any cards that do that will do.
 - Changing a card sweeps the dust away, so the counts always belong to the cards on show.
-- Undo goes back as far as the last reload, change of plate, or change to these cards in another tab.
+- Undo takes back the latest change to the open plate, whichever tab made it. A whole drag, or a held
+  arrow key, is one step, or none if the cards end as they began. A change that's made after an Undo
+  drops the steps that could have been redone.
 - A sketch can be sent as a puzzle only if its own cards match it with a little to spare, whichever
   is played first. Those are trial runs, so the right cards can still miss once in a while. A link
   is held to less, so that old ones go on opening, and those may need a few tries.
@@ -82,9 +84,9 @@ Apart from the one about hopping, the proofs say nothing of a call that panics.
 
 ## Stet's parts
 
-The page uses the starter's look, icons, tabs, dialog, toasts, shortcuts and extra/undo. It leaves
-these out:
+The page uses the starter's look, icons, tabs, dialog, toasts and shortcuts. It leaves these out:
 
+- extra/undo, since its steps can't be saved, and so can't outlast a reload or reach another tab.
 - extra/zoomable, since dragging on the sheet already moves pins, and 40,000 grains of dust show
   nothing new when they're enlarged.
 - extra/data_table, since the four pairs that stray most are a list of buttons, with nothing to

@@ -1,6 +1,5 @@
 // What's on the desk: the picture that's wanted, and the player's cards.
 import router
-import extra/undo { History }
 import ../rules/deck { Card, Deck, Letter }
 import ../rules/leaf { Leaf, book }
 import ../rules/pegs { free_place }
@@ -8,6 +7,7 @@ import ../rules/sketch
 import ../rules/spot { Pin }
 import ../rules/verdict { Target }
 import ./laid
+import ./progress
 
 // A friend's link adds a leaf to the book, and opens it.
 pub live is_link_broken = router.query("dare") is not none and laid.dared is none
@@ -20,7 +20,8 @@ pub live target = if @leaf.puzzle() is some(puzzle) { Target.of(puzzle.answer) }
 
 pub live deck = laid.deck
 
-pub var history = History<Deck>.new()
+pub live can_undo = progress.can_undo(@leaf.id(), @deck)
+pub live can_redo = progress.can_redo(@leaf.id(), @deck)
 
 // A drag makes many small changes, which are undone as one.
 var is_adjusting = false
@@ -41,17 +42,12 @@ pub fn open(leaf: Leaf) {
   if leaf == @leaf { return }
   laid.turn_to(leaf)
   @chosen = :a
-  forget_history()
+  finish_adjusting()
 }
 
-// Another tab has saved. If it changed these cards, an undo from before then would erase its work.
+// Lays out what's saved for this leaf. A gesture that goes on from other cards is a new step.
 pub fn catch_up() {
-  if laid.take_saved_cards() { forget_history() }
-}
-
-fn forget_history() {
-  @history.clear()
-  @is_adjusting = false
+  if laid.take_saved_cards() { finish_adjusting() }
 }
 
 pub fn select(letter: Letter) { @chosen = letter }
@@ -61,7 +57,7 @@ pub fn set_tracing(is_shown: Bool) { @shows_tracing = is_shown }
 // Changes a card as part of a gesture, which lasts until `finish_adjusting`.
 pub fn adjust(card: Card) {
   if @deck.card(card.letter) == some(card) { return }
-  if not @is_adjusting { @history.record(@deck) }
+  if not @is_adjusting { progress.begin_step(@leaf.id(), @deck) }
   @is_adjusting = true
   var changed = copy @deck
   changed.put(card)
@@ -98,15 +94,13 @@ pub fn deal_surprise() {
 pub fn deal_again() { change(it => it = @leaf.dealt()) }
 
 pub fn undo() {
-  finish_adjusting()
-  var changed = copy @deck
-  if @history.undo(edit changed) { laid.replace_cards(changed) }
+  if @can_undo { progress.undo(@leaf.id(), @deck) }
+  catch_up()
 }
 
 pub fn redo() {
-  finish_adjusting()
-  var changed = copy @deck
-  if @history.redo(edit changed) { laid.replace_cards(changed) }
+  if @can_redo { progress.redo(@leaf.id(), @deck) }
+  catch_up()
 }
 
 // Makes a change that's one step to undo.
@@ -115,6 +109,6 @@ fn change(make_change: fn(edit Deck)) {
   make_change(edit changed)
   if changed == @deck { return }
   finish_adjusting()
-  @history.record(@deck)
+  progress.begin_step(@leaf.id(), @deck)
   laid.replace_cards(changed)
 }

@@ -42,8 +42,8 @@ pub fn replace_cards(deck: Deck) {
   outing.clear()
 }
 
-// Lays out the cards that another tab has saved on this leaf. Returns false if they're on show
-// already. It saves nothing, or it could write over that tab's next change.
+// Lays out the cards that Undo, Redo or another tab has saved on this leaf. Returns false if
+// they're on show already. It saves nothing, or it could write over another tab's next change.
 pub fn take_saved_cards() -> Bool {
   claim if result { outing.run is none and inquest.verdict is none } else { @deck == old @deck }
 

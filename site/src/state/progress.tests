@@ -134,3 +134,59 @@ test "the last 100 steps can all be undone and redone, with a reload between" {
     expect tab.is_disabled(button) and pin_place(tab, "A") == place
   }
 }
+
+test "a change that's cut off by a reload can be undone" {
+  tab = open_tab("/")
+  tab.focus("Pin A")
+  tab.key_down("up")
+  tab.key_repeat("up")
+  tab.reload()
+  expect pin_place(tab, "A") == "translate(70 860)"
+  tab.click("Undo")
+  expect pin_place(tab, "A") == "translate(70 880)" and tab.is_disabled("Undo")
+}
+
+test "a change in another tab splits a gesture, and each part can be undone" {
+  (first, second) = (open_tab("/"), open_tab("/"))
+  first.focus("Pin A")
+  first.key_down("up")
+  second.type("Turn", "35")
+  first.key_repeat("up")
+  first.key_up("up")
+  for (down, turn) in [(870, "35° clockwise"), (870, "no turn"), (880, "no turn")] {
+    second.click("Undo")
+    expect pin_place(first, "A") == "translate(70 {down})" and turns(first)[0] == turn
+  }
+}
+
+test "work that a tab never heard of can be brought back after that tab changes the cards" {
+  other = open_tab("/", browser: "other")
+  other.type("Turn", "35")
+  tab = open_tab("/")
+  tab.store(:local, "flea-progress", other.stored(:local, "flea-progress"), is_heard: false)
+  tab.click("Add a card")
+  tab.click("Undo")
+  expect laid_out(tab) == laid_out(other)
+}
+
+test "Undo and Redo go on working while nothing can be saved" {
+  tab = open_tab("/")
+  tab.type("Turn", "10")
+  tab.set_storage_full(true)
+  for turn in ["20", "30"] { tab.type("Turn", turn) }
+  for (button, turn) in [("Undo", 20), ("Undo", 10), ("Redo", 20)] {
+    tab.click(button)
+    expect turns(tab)[0] == "{turn}° clockwise"
+  }
+}
+
+test "saved steps that can't be read are forgotten, and new ones work" {
+  tab = open_blank_tab()
+  damaged = `{"decks":{"triangle":"00"},"histories":{"triangle":{"past":["zz"],"start":"00"}}}`
+  tab.store(:local, "flea-progress", damaged)
+  tab.visit("/")
+  dealt = laid_out(tab)
+  tab.type("Turn", "35")
+  tab.click("Undo")
+  expect laid_out(tab) == dealt and tab.is_disabled("Undo")
+}

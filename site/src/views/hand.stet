@@ -37,10 +37,10 @@ pub view Hand() {
 
 view Revisions() {
   <div class="revisions">
-    <button class="on-desk small" disabled={not desk.history.can_undo()} on.click={desk.undo()}>
+    <button class="on-desk small" disabled={not desk.can_undo} on.click={desk.undo()}>
       <Icon name={icons.undo_2}/>"Undo"
     </button>
-    <button class="on-desk small" disabled={not desk.history.can_redo()} on.click={desk.redo()}>
+    <button class="on-desk small" disabled={not desk.can_redo} on.click={desk.redo()}>
       <Icon name={icons.redo_2}/>"Redo"
     </button>
     <button

@@ -33,7 +33,7 @@ view Pushpin(card: Card) {
     on.pointermove={}
     on.touchstart.prevent={}
     on.keydown={nudge(event)}
-    on.keyup={desk.finish_adjusting()}
+    on.keyup={if grip.held_letter is none { desk.finish_adjusting() }}
   >
     <g class="body">
       <circle class="halo" cy="-40" r="25"/>
