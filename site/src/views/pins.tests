@@ -1,5 +1,5 @@
 import test_tabs { css, open_blank_tab, open_tab }
-import ../helpers { drag_pin, hops_shown, pin_place, sheet }
+import ../helpers { drag_pin, hops_shown, open_card, open_leaf, pin_place, sheet }
 
 with test_tabs
 
@@ -24,6 +24,18 @@ test "clicking a pin opens its card and leaves the dust alone" {
   tab.click("Skip to the end")
   tab.click("Pin B")
   expect tab.is_visible("Card B") and hops_shown(tab) == 40_000
+}
+
+test "a tap that slips by two pixels opens the card, and leaves the pin and the dust alone" {
+  tab = open_tab("/")
+  open_leaf(tab, "Sketchbook")
+  for _ in 0..2 { tab.press_in("Pin A", "down") }
+  open_card(tab, "B")
+  tab.click("Skip to the end")
+  pixel = 1000.0 / tab.bounding_box(css(".sheet")).width
+  drag_pin(tab, (500.0, 120.0), (500.0 + 2.0 * pixel, 120.0))
+  expect tab.is_visible("Card A") and pin_place(tab, "A") == "translate(500 120)"
+  expect hops_shown(tab) == 40_000
 }
 
 test "the arrow keys move a pin off a peg, and onto another" {
