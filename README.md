@@ -31,8 +31,6 @@ In site/src, rules/ has plain functions and their claims, state/ has the vars, a
   buttons. Clipping it would hide the trails of strays that are off the sheet.
 - **Should a dare that's already solved be sent?** If every card goes half way with no turn and no
   ban, the friend is dealt the answer.
-- **Should a pin ignore a very small drag?** A tap that slips by a pixel can move it, which sweeps the
-  dust.
 
 ## The rules, and how they're kept
 
@@ -49,7 +47,7 @@ In site/src, rules/ has plain functions and their claims, state/ has the vars, a
 | A dare has been tried before it's sent. | A deck is called fair just when three trial runs match it, and a run that opens with each of its cards scores 99.6% on both counts. The button copies a link only after that check has passed. A link opens only a deck that wins the three trials and has as many cards as the link says. If it reads as such a deck, which is fair and has turns that the slider can set, it opens. | That the link holds the deck that was checked, and that later runs match it too. |
 | Undo brings back the cards that this plate had, and never another's. | A change puts the cards from before it last among the steps, and only steps older than the last 100 are dropped. One that ends as it began leaves Undo and Redo as they were. Undo and Redo each move by one step if there is one, and lose or reorder none. Beginning, undoing or redoing a step touches no other plate's saved cards or steps. | That each change on the page begins a step on the open plate, that the page shows the cards that come back, and that steps outlast a reload and reach other tabs. |
 
-All that's drawn is only tested, and so are the pace, saving and the code in a link. Tests also
+All that's drawn is only tested, and so are the pace, taps and drags, saving and the code in a link. Tests also
 check that each plate can be matched with the page's controls, and that its answer stops matching if
 one slider is a notch off or any ban is lifted.
 
@@ -73,6 +71,8 @@ Apart from the one about hopping, the proofs say nothing of a call that panics.
   distances are taken across and down, on a grid, and nothing off the sheet is close to anything.
   Any cards that do that will do.
 - Changing a card sweeps the dust away, so the counts always belong to the cards on show.
+- A press on a pin is a tap, which only opens its card, until the pointer is 5 screen pixels from where
+  it went down. From then on it's a drag, even if it comes back.
 - Undo takes back the latest change to the open plate, whichever tab made it. A whole drag, or a held
   arrow key, is one step, or none if the cards end as they began. A change that's made after an Undo
   drops the steps that could have been redone.

@@ -2,7 +2,7 @@
 import ../rules/deck { Card }
 import ../rules/pegs
 import ../state/desk
-import ../state/grip
+import ../state/grip { Pixel }
 import ./arrows
 
 pub view Pins() {
@@ -13,6 +13,11 @@ pub view Pins() {
 }
 
 view Pushpin(card: Card) {
+  fn press(event: PointerEvent) {
+    if event.button != 0 { return }
+    grip.take_hold(card.letter, event.id, Pixel { x: event.client_x, y: event.client_y })
+  }
+
   fn nudge(event: KeyEvent) {
     (right, down) = arrows.steps_of(event) else return
     desk.select(card.letter)
@@ -29,7 +34,7 @@ view Pushpin(card: Card) {
     tabindex="0"
     aria-label="Pin {card.letter.label}"
     aria-description="{card.pin.x} across and {card.pin.y} down. The arrow keys move it."
-    on.pointerdown={if event.button == 0 { grip.take_hold(card.letter, event.id) }}
+    on.pointerdown={press(event)}
     on.pointermove={}
     on.touchstart.prevent={}
     on.keydown={nudge(event)}

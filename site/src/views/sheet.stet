@@ -1,7 +1,7 @@
 // The sheet of paper. From the bottom up, it has the target, the dust, and all that moves.
 import ../rules/spot { Spot, sheet_size }
 import ../state/desk
-import ../state/grip
+import ../state/grip { Pixel }
 import ../state/inquest
 import ../state/outing
 import ./dust { Dust }
@@ -24,7 +24,7 @@ fn press(event: PointerEvent) {
 }
 
 fn follow(event: PointerEvent) {
-  grip.move(event.id, spot_of(event))
+  grip.move(event.id, spot_of(event), Pixel { x: event.client_x, y: event.client_y })
   if not event.touch { inquest.point_at(spot_of(event)) }
 }
 
