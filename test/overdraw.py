@@ -1,0 +1,86 @@
+#!/usr/bin/env python3
+"""Looks at pictures of the page, to check that no trail is drawn beyond the sheet's edge.
+
+A page test can't see what's painted outside a canvas. Any trail that leaves the sheet has to cross
+the strip of desk around it, so that strip should look the same whichever stray is shown.
+"""
+import re
+import struct
+import subprocess
+import sys
+import zlib
+from pathlib import Path
+
+STRAYS = 20
+STRIP = 8
+
+# Nearly all of these cards' footprints are off the sheet.
+WILD_TRIANGLE = """tab.type("Part of the way", "0"); tab.type("Turn", "120");
+tab.click("Same hop for all"); tab.click("Skip to the end")""".replace("\n", " ")
+
+
+def rows_of(path, columns, count):
+    """The top left corner of a PNG with 8 bits to a channel, and the bytes in each pixel."""
+    data, at, packed = path.read_bytes(), 8, b""
+    while at < len(data):
+        size, kind = struct.unpack(">I4s", data[at : at + 8])
+        if kind == b"IDAT":
+            packed += data[at + 8 : at + 8 + size]
+        at += size + 12
+
+    width, _, _, color = struct.unpack(">IIBB", data[16:26])
+    step = {2: 3, 6: 4}[color]
+    raw, rows, above = zlib.decompress(packed), [], bytearray(step * (columns + 1))
+    for y in range(count):
+        start = y * (step * width + 1)
+        method, row = raw[start], bytearray(step) + raw[start + 1 : start + 1 + step * columns]
+        for i in range(step, len(row)):
+            left, up, corner = row[i - step], above[i], above[i - step]
+            if method < 4:
+                guess = (0, left, up, (left + up) // 2)[method]
+            elif up == corner:
+                guess = left
+            else:
+                guess = min((left, up, corner), key=lambda it: abs(left + up - corner - it))
+            row[i] = (row[i] + guess) % 256
+        rows.append(row[step:])
+        above = row
+    return rows, step
+
+
+def strip_of(path, box):
+    x, y, size = box
+    left, top, right, bottom = int(x), int(y), int(x + size + 0.999), int(y + size + 0.999)
+    rows, step = rows_of(path, right + STRIP, bottom + STRIP)
+    return [
+        row[step * (left - STRIP) : step * left] + row[step * right :]
+        if top <= down < bottom
+        else row[step * (left - STRIP) :]
+        for down, row in enumerate(rows)
+        if down >= top - STRIP
+    ]
+
+
+def overdrawn_strays(width, height):
+    name = f"overdraw-{width}"
+    steps = (
+        f'tab = open_tab("/"); tab.resize({width}, {height}); {WILD_TRIANGLE}; wait(1s); '
+        f'for i in 0..{STRAYS} {{ tab.click("Next stray"); tab.screenshot("{name}-{{i}}") }}; '
+        'tab.bounding_box(css(".sheet"))\n'
+    )
+    said = subprocess.run(
+        ["stet", "eval", "site/src/app.stet"], input=steps, text=True, capture_output=True
+    )
+    box = re.search(r"x: ([\d.]+), y: ([\d.]+), width: ([\d.]+)", said.stdout)
+    if not box:
+        sys.exit(said.stdout + said.stderr)
+
+    box = [float(number) for number in box.groups()]
+    strips = [strip_of(Path(f"tmp/screenshots/{name}-{i}.png"), box) for i in range(STRAYS)]
+    return sum(strip != strips[0] for strip in strips)
+
+
+# These windows are tall enough that nothing scrolls.
+for width, height in [(1280, 660), (390, 1600)]:
+    if count := overdrawn_strays(width, height):
+        sys.exit(f"At {width} pixels wide, {count} of {STRAYS} trails changed the desk by the sheet.")
