@@ -2,7 +2,8 @@
 """Looks at pictures of the page, to check that no trail is drawn beyond the sheet's edge.
 
 A page test can't see what's painted outside a canvas. Any trail that leaves the sheet has to cross
-the strip of desk around it, so that strip should look the same whichever stray is shown.
+the strip of desk around it, so that strip should look the same whichever stray is shown. A pin at
+the edge stays whole, so that should change the strip.
 """
 import re
 import struct
@@ -61,11 +62,13 @@ def strip_of(path, box):
     ]
 
 
-def overdrawn_strays(width, height):
+def check(width, height):
     name = f"overdraw-{width}"
     steps = (
         f'tab = open_tab("/"); tab.resize({width}, {height}); {WILD_TRIANGLE}; wait(1s); '
         f'for i in 0..{STRAYS} {{ tab.click("Next stray"); tab.screenshot("{name}-{{i}}") }}; '
+        'for _ in 0..6 { tab.press_in("Pin C", "shift+up") }; '
+        f'tab.screenshot("{name}-pin"); '
         'tab.bounding_box(css(".sheet"))\n'
     )
     said = subprocess.run(
@@ -77,10 +80,12 @@ def overdrawn_strays(width, height):
 
     box = [float(number) for number in box.groups()]
     strips = [strip_of(Path(f"tmp/screenshots/{name}-{i}.png"), box) for i in range(STRAYS)]
-    return sum(strip != strips[0] for strip in strips)
+    if count := sum(strip != strips[0] for strip in strips):
+        sys.exit(f"At {width} pixels wide, {count} of {STRAYS} trails changed the desk by the sheet.")
+    if strip_of(Path(f"tmp/screenshots/{name}-pin.png"), box) == strips[0]:
+        sys.exit(f"At {width} pixels wide, a pin at the sheet's edge is cut off.")
 
 
 # These windows are tall enough that nothing scrolls.
-for width, height in [(1280, 660), (390, 1600)]:
-    if count := overdrawn_strays(width, height):
-        sys.exit(f"At {width} pixels wide, {count} of {STRAYS} trails changed the desk by the sheet.")
+check(1280, 660)
+check(390, 1600)

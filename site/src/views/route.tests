@@ -1,4 +1,5 @@
 import test_tabs { BrowserTab, css, open_tab }
+import ../helpers { open_leaf, sheet }
 
 with test_tabs
 
@@ -36,4 +37,70 @@ test "every stray names four cards, and has an arrow and a note just when it's o
   }
 
   expect seen.size == 2
+}
+
+// The numbers in an element's transform, such as "translate(30 400) rotate(180)".
+fn transform_of(tab: BrowserTab, selector: Str) -> List<F64> {
+  transform = tab.attribute(css(selector), "transform") else panic("{selector} has no transform")
+  transform.replace("(", " ").replace(")", " ").words().list().filter_map(word => word.to_float())
+}
+
+test "on every side, the arrow is just inside the nearest edge and points at the footprint" {
+  set_time_limit(2m)
+  tab = open_tab("/")
+  run_wild(tab)
+  var sides = Set<(Bool, Bool, Bool, Bool)>()
+  for _ in 0..80 {
+    tab.click("Next stray")
+    (x, y) = footprint_shown(tab)
+    if 0.0 <= min(x, y) and max(x, y) <= 1000.0 { continue }
+    sides.add((x < 0.0, x > 1000.0, y < 0.0, y > 1000.0))
+    expect tab.count(css(".arrow")) == 1
+    [across, down, degrees] = transform_of(tab, ".arrow") else panic("it has a place and a turn")
+    expect 25.0 <= min(across, down) and max(across, down) <= 975.0
+    expect (across - x.clamp(0.0, 1000.0)).abs() <= 40.0
+    expect (down - y.clamp(0.0, 1000.0)).abs() <= 40.0
+
+    far = (x - across).hypot(y - down)
+    expect (across + far * degrees.to_radians().cos()).is_near(x, 1.0)
+    expect (down + far * degrees.to_radians().sin()).is_near(y, 1.0)
+  }
+
+  // That's beyond the four edges and the four corners.
+  expect sides.size == 8
+}
+
+test "a sketch's footprint that's just off the sheet is said to be so too" {
+  set_time_limit(2m)
+  tab = open_tab("/")
+  open_leaf(tab, "Sketchbook")
+  run_wild(tab)
+  var seen = Set<Bool>()
+  for down in 300..700 by 25 {
+    tab.point_at(sheet(), 2.0, F64(down))
+    if tab.count(css(".route")) == 0 { continue }
+    is_off = footprint_shown(tab).0 < 0.0
+    seen.add(is_off)
+    expect tab.has_text(css(".inspection"), "off the sheet") == is_off
+    expect tab.is_visible(css(".arrow")) == is_off
+  }
+
+  expect seen.size == 2
+}
+
+test "wherever a run ends, the flea isn't left sitting beyond the sheet" {
+  set_time_limit(2m)
+  tab = open_tab("/")
+  run_wild(tab)
+  var times_seen = 0
+  for _ in 0..8 {
+    if tab.is_visible(css(".flea")) {
+      expect transform_of(tab, ".flea").all(it => 0.0 <= it <= 1000.0)
+      times_seen += 1
+    }
+
+    for button in ["Hop again", "Skip to the end"] { tab.click(button) }
+  }
+
+  expect 0 < times_seen < 8
 }
