@@ -21,14 +21,13 @@ The page is written in Stet, whose pages are experimental, and it has been tried
     stet run --watch    # serves it at http://127.0.0.1:8080, and needs Node 22.15 or later
     stet prove          # proves the claims
     stet test           # runs the tests, some of them in Chromium
+    stet test --scripts # also checks pictures of the page, and needs Python 3
     stet release        # writes the site to site/dist
 
 In site/src, rules/ has plain functions and their claims, state/ has the vars, and views/ draws them.
 
 ## Open questions
 
-- **Should a trail stop at the sheet's edge?** One that leaves the sheet is drawn over the cards and
-  buttons. Clipping it would hide the trails of strays that are off the sheet.
 - **Should a dare that's already solved be sent?** If every card goes half way with no turn and no
   ban, the friend is dealt the answer.
 
@@ -71,6 +70,8 @@ Apart from the one about hopping, the proofs say nothing of a call that panics.
   distances are taken across and down, on a grid, and nothing off the sheet is close to anything.
   Any cards that do that will do.
 - Changing a card sweeps the dust away, so the counts always belong to the cards on show.
+- A trail stops at the sheet's edge. If its footprint is off the sheet, an arrow inside the nearest
+  edge points toward it, and the report says so. A flea whose run ends off the sheet isn't drawn.
 - A press on a pin is a tap, which only opens its card, until the pointer is 5 screen pixels from where
   it went down. From then on it's a drag, even if it comes back.
 - Undo takes back the latest change to the open plate, whichever tab made it. A whole drag, or a held

@@ -2,8 +2,8 @@
 """Looks at pictures of the page, to check that no trail is drawn beyond the sheet's edge.
 
 A page test can't see what's painted outside a canvas. Any trail that leaves the sheet has to cross
-the strip of desk around it, so that strip should look the same whichever stray is shown. A pin at
-the edge stays whole, so that should change the strip.
+the strip of desk around it, which is dark, while a trail is edged in the paper's color. A pin at the
+edge stays whole, so that should show on the strip.
 """
 import re
 import struct
@@ -14,6 +14,9 @@ from pathlib import Path
 
 STRAYS = 20
 STRIP = 8
+
+# No channel of the desk's color is brighter than this (site/style.css).
+DESK = 0x48
 
 # Nearly all of these cards' footprints are off the sheet.
 WILD_TRIANGLE = """tab.type("Part of the way", "0"); tab.type("Turn", "120");
@@ -49,17 +52,18 @@ def rows_of(path, columns, count):
     return rows, step
 
 
-def strip_of(path, box):
+def is_drawn_on_desk(path, box):
     x, y, size = box
     left, top, right, bottom = int(x), int(y), int(x + size + 0.999), int(y + size + 0.999)
     rows, step = rows_of(path, right + STRIP, bottom + STRIP)
-    return [
+    strip = [
         row[step * (left - STRIP) : step * left] + row[step * right :]
         if top <= down < bottom
         else row[step * (left - STRIP) :]
         for down, row in enumerate(rows)
         if down >= top - STRIP
     ]
+    return any(max(row[channel::step]) > DESK for row in strip for channel in range(3))
 
 
 def check(width, height):
@@ -67,7 +71,7 @@ def check(width, height):
     steps = (
         f'tab = open_tab("/"); tab.resize({width}, {height}); {WILD_TRIANGLE}; wait(1s); '
         f'for i in 0..{STRAYS} {{ tab.click("Next stray"); tab.screenshot("{name}-{{i}}") }}; '
-        'for _ in 0..6 { tab.press_in("Pin C", "shift+up") }; '
+        'for _ in 0..2 { tab.press_in("Pin A", "shift+left") }; '
         f'tab.screenshot("{name}-pin"); '
         'tab.bounding_box(css(".sheet"))\n'
     )
@@ -79,13 +83,13 @@ def check(width, height):
         sys.exit(said.stdout + said.stderr)
 
     box = [float(number) for number in box.groups()]
-    strips = [strip_of(Path(f"tmp/screenshots/{name}-{i}.png"), box) for i in range(STRAYS)]
-    if count := sum(strip != strips[0] for strip in strips):
-        sys.exit(f"At {width} pixels wide, {count} of {STRAYS} trails changed the desk by the sheet.")
-    if strip_of(Path(f"tmp/screenshots/{name}-pin.png"), box) == strips[0]:
+    pictures = [Path(f"tmp/screenshots/{name}-{i}.png") for i in range(STRAYS)]
+    if count := sum(is_drawn_on_desk(picture, box) for picture in pictures):
+        sys.exit(f"At {width} pixels wide, {count} of {STRAYS} trails show beyond the sheet.")
+    if not is_drawn_on_desk(Path(f"tmp/screenshots/{name}-pin.png"), box):
         sys.exit(f"At {width} pixels wide, a pin at the sheet's edge is cut off.")
 
 
 # These windows are tall enough that nothing scrolls.
-check(1280, 660)
+check(1280, 680)
 check(390, 1600)

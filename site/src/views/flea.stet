@@ -6,6 +6,9 @@ import ../state/outing
 
 pub view Flea() {
   if outing.run is some(run) {
+    // A run that ended off the sheet would leave the flea sitting on the report or the cards.
+    if outing.is_finished and not run.spot().is_on_sheet() { return }
+
     card = run.next_card()
     from = run.spot()
     to = card.hop().carry(from)

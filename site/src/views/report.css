@@ -15,7 +15,7 @@ h4 { margin: 0 0 0.15rem; color: var(--pencil); font-size: 0.9rem; font-weight: 
 }
 
 .passed { --bar: #1d7a4d; }
-.key { color: var(--pencil); font-size: 0.9rem; }
+.key, .aside { color: var(--pencil); font-size: 0.9rem; }
 .key b { color: var(--stray); }
 .key mark { padding: 0 0.2em; background: #f8dc73; color: var(--black-ink); white-space: nowrap; }
 
@@ -46,7 +46,7 @@ h4 { margin: 0 0 0.15rem; color: var(--pencil); font-size: 0.9rem; font-weight: 
 }
 
 .inspection { display: flex; flex-wrap: wrap; align-items: center; justify-content: space-between; gap: 0.3rem; }
-.subject { flex-basis: 100%; }
+.subject, .aside { flex-basis: 100%; }
 .trail { display: flex; padding: 0; list-style: none; }
 .trail li { margin: 0; }
 .trail li + li::before { content: "→"; margin-inline: 0.2rem; color: var(--pencil); }

@@ -97,6 +97,9 @@ view SuspectRow(suspect: Suspect) {
 // The cards behind the footprint that's being looked into.
 view Inspection() {
   live has_strays = not inquest.suspects.is_empty()
+  live is_off_sheet = outing.run is some(run)
+    and inquest.inspected is some(index)
+    and not run.footprints[index].spot.is_on_sheet()
 
   <div class="inspection">
     if outing.run is some(run) and inquest.inspected is some(index) {
@@ -110,6 +113,9 @@ view Inspection() {
     if @has_strays {
       <button class="link" on.click={inquest.choose_next_stray()}>"Next stray"</button>
     }
+
+    // This comes last, so that the button stays put from one stray to the next.
+    if @is_off_sheet { <p class="aside">"It's off the sheet, past the arrow."</p> }
   </div>
 }
 

@@ -1,5 +1,6 @@
 // The last few hops before a footprint, drawn on the sheet.
 import ../rules/pace
+import ../rules/spot { Spot, sheet_size }
 import ../rules/trail { Step }
 import ../state/inquest
 import ../state/outing
@@ -8,12 +9,31 @@ pub view Route() {
   if outing.run is some(run) and inquest.inspected is some(index) {
     steps = trail.trail(run, index)
     end = run.footprints[index].spot
-    <g class="route" aria-hidden="true">
+
+    // The sheet lets pins overhang its edge, so the trail has a frame of its own that cuts it off.
+    <svg class="route" width={sheet_size} height={sheet_size} aria-hidden="true">
       for i, step in steps key i { <Leg step={step}/> }
       <circle class="casing" cx={end.x} cy={end.y} r="19"/>
       <circle class="end" cx={end.x} cy={end.y} r="19"/>
-    </g>
+      if not end.is_on_sheet() { <Arrow toward={end}/> }
+    </svg>
   }
+}
+
+// This leaves room for the whole arrow, whichever way it points.
+const arrow_inset = 36.0
+
+// Points from the nearest edge at a spot that's off the sheet.
+view Arrow(toward: Spot) {
+  x = toward.x.clamp(arrow_inset, F64(sheet_size) - arrow_inset)
+  y = toward.y.clamp(arrow_inset, F64(sheet_size) - arrow_inset)
+  degrees = (toward.y - y).atan2(toward.x - x).to_degrees()
+
+  <path
+    class="arrow"
+    transform="translate({x} {y}) rotate({degrees})"
+    d="M28 0 L0 -19 V-7 H-26 V7 H0 V19 Z"
+  />
 }
 
 view Leg(step: Step) {
