@@ -47,6 +47,29 @@ test "a sketch that draws a different picture each time isn't sent" {
   expect tab.has_text(css(".toast"), "a different picture each time") and tab.copied() is none
 }
 
+const too_easy = "Your friend's cards would match this as they're dealt. Make it harder first."
+
+test "a sketch whose cards are those that the friend would be dealt isn't sent" {
+  tab = open_tab("/")
+  open_leaf(tab, "Sketchbook")
+  open_card(tab, "D")
+  tab.click("Remove")
+  tab.type("Part of the way", "8")
+  tab.click("Same hop for all")
+  expect cards_shown(tab) == ["A", "B", "C"].map(it => "Card {it}: 1/2 of the way, no turn")
+  tab.click("Dare a friend to match it")
+  expect tab.copied() is none and tab.has_text(css(".toast"), too_easy)
+}
+
+test "a sketch of one card, which any hop would match, isn't sent" {
+  tab = open_tab("/")
+  open_leaf(tab, "Sketchbook")
+  for _ in 0..3 { tab.click("Remove") }
+  expect cards_shown(tab) == ["Card D: 1/5 of the way, 20° clockwise"]
+  tab.click("Dare a friend to match it")
+  expect tab.copied() is none and tab.has_text(css(".toast"), too_easy)
+}
+
 test "a broken link says so, and opens the first plate" {
   tab = open_tab("/?dare=000800460370")
   expect tab.has_text(css(".toast"), "That link isn't a puzzle.") and tab.is_visible("The Triangle")
