@@ -10,6 +10,14 @@ pub type Flaw = dead_end | off_the_sheet | unrepeatable
 // Why a friend might not match this deck even with its own cards, if that's so.
 pub fn flaw_in(deck: Deck) -> Flaw? {
   claim (result == some(:dead_end)) == not deck.dead_ends().is_empty()
+
+  // A dare that's sent leaves the friend something to do.
+  claim if result is none {
+    Target.of(deck) is some(target)
+      and trial_run(puzzle_for(deck).dealt, 1) is some(run)
+      and not target.judge(run).is_match()
+  }
+
   claim (result is none)
     == (Target.of(deck) is some(target)
       and wins_three_trials(deck, target)
