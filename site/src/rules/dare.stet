@@ -5,26 +5,30 @@ import ./puzzle { Puzzle }
 import ./run { Run }
 import ./verdict { Target, hops_in_a_run, pass_mark }
 
-pub type Flaw = dead_end | off_the_sheet | unrepeatable
+pub type Flaw = dead_end | off_the_sheet | unrepeatable | already_solved
 
-// Why a friend might not match this deck even with its own cards, if that's so.
+// Why this deck is no puzzle, if that's so. A friend might not match it even with its own cards, or
+// might match it without touching theirs.
 pub fn flaw_in(deck: Deck) -> Flaw? {
   claim (result == some(:dead_end)) == not deck.dead_ends().is_empty()
-
-  // A dare that's sent leaves the friend something to do.
-  claim if result is none {
-    Target.of(deck) is some(target)
-      and trial_run(puzzle_for(deck).dealt, 1) is some(run)
-      and not target.judge(run).is_match()
-  }
-
-  claim (result is none)
+  claim (result is none or result == some(:already_solved))
     == (Target.of(deck) is some(target)
       and wins_three_trials(deck, target)
       and wins_every_opening(deck, target))
 
+  // A dare that's sent leaves the friend something to do, and only one that doesn't is too easy.
+  claim if result is none or result == some(:already_solved) {
+    Target.of(deck) is some(target)
+      and trial_run(puzzle_for(deck).dealt, 1) is some(run)
+      and target.judge(run).is_match() == (result is not none)
+  }
+
   target = Target.of(deck) else return :dead_end
-  if wins_three_trials(deck, target) and wins_every_opening(deck, target) { return none }
+  if wins_three_trials(deck, target) and wins_every_opening(deck, target) {
+    untouched = trial_run(puzzle_for(deck).dealt, 1) else panic("dealt cards have no bans")
+    return if target.judge(untouched).is_match() { :already_solved } else { none }
+  }
+
   if target.spots.all(spot => spot.is_on_sheet()) { :unrepeatable } else { :off_the_sheet }
 }
 
@@ -95,8 +99,8 @@ pub fn from_link(code: Str, size: Int? = none) -> Deck? {
       and wins_three_trials(deck, target)
   }
 
-  // Whatever is fit to send can be opened.
-  claim if deck_code.parse(code) is some(deck) and flaw_in(deck) is none {
+  // Whatever is fit to send can be opened, and so can an older link that's already solved.
+  claim if deck_code.parse(code) is some(deck) and flaw_in(deck) is none | some(:already_solved) {
     result == some(deck)
       or (size is some(sent) and sent != deck.cards.size)
       or (any card in deck.cards { card.turn % 5 != 0 })

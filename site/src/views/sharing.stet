@@ -6,9 +6,10 @@ import ../rules/dare { Flaw }
 import ../state/desk
 
 table excuse(flaw: Flaw) -> Str {
-  :dead_end      => "One card is a dead end, so the flea can't draw this."
-  :off_the_sheet => "Some footprints fall off the sheet, where nobody could match them. Move the pins inward."
-  :unrepeatable  => "These cards can draw a different picture each time, so even they might not match it."
+  :dead_end       => "One card is a dead end, so the flea can't draw this."
+  :off_the_sheet  => "Some footprints fall off the sheet, where nobody could match them. Move the pins inward."
+  :unrepeatable   => "These cards can draw a different picture each time, so even they might not match it."
+  :already_solved => "Your friend's cards would match this as they're dealt. Make it harder first."
 }
 
 pub view DareButton() {
