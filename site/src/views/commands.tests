@@ -85,3 +85,16 @@ test "a pin that's dragged away and back leaves Undo and Redo as they were" {
   tab.click("Redo")
   expect cards_shown(tab)[0] == "Card A: 1/2 of the way, 35° clockwise"
 }
+
+test "H acts once while it's held, and again at the next press" {
+  tab = open_tab("/")
+  tab.key_down("h")
+  for _ in 0..3 {
+    tab.key_repeat("h")
+    expect tab.is_visible("Pause")
+  }
+
+  tab.key_up("h")
+  tab.press("h")
+  expect tab.is_visible("Carry on")
+}
