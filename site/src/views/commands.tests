@@ -98,3 +98,29 @@ test "H acts once while it's held, and again at the next press" {
   tab.press("h")
   expect tab.is_visible("Carry on")
 }
+
+test "whatever the flea is doing, holding H does just what one press does" {
+  set_time_limit(2m)
+  (keys, label) = each(("", "Pause"), ("h", "Carry on"), ("hh", "Pause"), ("s", "Pause"))
+  tab = open_tab("/")
+  for key in keys.chars { tab.press("{key}") }
+  tab.key_down("h")
+  for _ in 0..4 {
+    expect tab.texts(css(".go")) == [label]
+    tab.key_repeat("h")
+  }
+}
+
+test "O and Undo go on repeating while they're held" {
+  tab = open_tab("/")
+  for _ in 0..3 { tab.press_in("Pin A", "up") }
+  for key in ["ctrl", "z"] { tab.key_down(key) }
+  tab.key_repeat("z")
+  for key in ["z", "ctrl"] { tab.key_up(key) }
+  expect pin_place(tab, "A") == "translate(70 870)"
+
+  tab.key_down("o")
+  tab.key_repeat("o")
+  wait(1s)
+  expect hops_shown(tab) == 2
+}
