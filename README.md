@@ -69,6 +69,8 @@ Apart from the one about hopping, the proofs say nothing of a call that panics.
   edge points toward it, and the report says so. A flea whose run ends off the sheet isn't drawn.
 - A press on a pin is a tap, which only opens its card, until the pointer is 5 screen pixels from where
   it went down. From then on it's a drag, even if it comes back.
+- H acts once for each press, and the other keys repeat while they're held. An arrow with Alt, Control
+  or Meta is left to the browser by the pins and the magnifying glass.
 - Undo takes back the latest change to the open plate, whichever tab made it. A whole drag, or a held
   arrow key, is one step, or none if the cards end as they began. A change that's made after an Undo
   drops the steps that could have been redone.

@@ -5,6 +5,7 @@ pub fn steps_of(event: KeyEvent) -> (Int, Int)? {
   // With Alt, Control or Meta, an arrow is the browser's.
   claim if event.alt or event.ctrl or event.meta { result is none }
 
+  if event.alt or event.ctrl or event.meta { return none }
   steps = if event.shift { 5 } else { 1 }
   way = match event.key {
     "ArrowLeft" => (-steps, 0)

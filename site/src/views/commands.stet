@@ -18,7 +18,7 @@ var listener = shortcuts.Listener()
 pub fn press(event: KeyEvent) {
   pressed = @listener.press(event, all) else return
   match pressed {
-    :play_or_pause => outing.play_or_pause()
+    :play_or_pause => if not event.repeat { outing.play_or_pause() }
     :step => outing.step()
     :skip_to_end => outing.skip_to_end()
     :undo => desk.undo()
