@@ -38,7 +38,7 @@ In site/src, rules/ has plain functions and their claims, state/ has the vars, a
 | The counts and the verdict belong to the cards on show. | Three functions can change the cards or the plate, and each leaves no run and no verdict when it does. A run that starts on a swept sheet has the cards on show. Editing, adding or removing a card leaves the other cards alone, but for bans on a card that has gone. | That they stay in step from then on, and that the canvas is wiped. |
 | Strays reveal the cards that put them there. | A footprint's trail has the last four hops made, in order and joined up, or all of them if there were fewer. Each stray is listed under its own last two cards, beside the number of times that those were played. | The ranking of pairs, that their totals leave out the warm-up, and which footprint the pointer finds. |
 | The dust is compared with the target. | A target is the dust of a run of the deck that it's given. After the first 40, a footprint is a stray just when none of that dust is close. The gaps are the target's spots with no judged footprint close. Each score is the thousandths that are right, rounded down, and a match is just when both reach 99.5%. No plate is sealed without a verdict that's a match. | That the page judges the finished run against the open plate's target, seals that plate, and shows those scores. |
-| A dare has been tried before it's sent. | A deck is called fair just when three trial runs match it, and a run that opens with each of its cards scores 99.6% on both counts. A fair deck is refused as too easy just when the cards that the friend is dealt match it in one trial run. The button copies a link only for a deck that's fair and not too easy. A link opens only a deck that wins the three trials and has as many cards as the link says. If it reads as such a deck, which is fair and has turns that the slider can set, it opens. | That the link holds the deck that was checked, and that later runs match it too. |
+| A dare has been tried before it's sent. | A deck is called fair just when three trial runs match it, and a run that opens with each of its cards scores 99.6% on both counts. A fair deck is refused as too easy just when the cards that the friend is dealt match it in one trial run. The button copies a link only for a deck that's fair and not too easy. A link opens only a deck that wins the three trials and has as many cards as the link says. If it reads as such a deck, which is fair and has turns that the slider can set, it opens. | That the link holds the deck that was checked, that later runs match it too, and that the same link is shown to be copied by hand if the clipboard refuses. |
 | Undo brings back the cards that this plate had, and never another's. | A change puts the cards from before it last among the steps, and only steps older than the last 100 are dropped. One that ends as it began leaves Undo and Redo as they were. Undo and Redo each move by one step if there is one, and lose or reorder none. Beginning, undoing or redoing a step touches no other plate's saved cards or steps. | That each change on the page begins a step on the open plate, that the page shows the cards that come back, and that steps outlast a reload and reach other tabs. |
 
 All that's drawn is only tested, and so are the pace, taps and drags, saving and the code in a link. Tests also

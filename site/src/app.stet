@@ -9,9 +9,12 @@ import ./views/hand { Hand }
 import ./views/help { Help }
 import ./views/report { Report }
 import ./views/request { Request }
+import ./views/sharing { BrowserCopier, Copier }
 import ./views/sheet { Sheet }
 import ./views/shelf { Shelf }
 import ./views/sketchbook { SketchNote }
+
+with Copier = BrowserCopier {}
 
 const config = site.Config { base: "./" }
 

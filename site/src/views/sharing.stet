@@ -12,6 +12,21 @@ table excuse(flaw: Flaw) -> Str {
   :already_solved => "Your friend's cards would match this as they're dealt. Make it harder first."
 }
 
+// A test can't make the browser's own clipboard refuse, but it can provide this.
+pub port Copier {
+  put(text: Str) within forever -> copied | refused
+}
+
+pub data BrowserCopier {}
+
+pub BrowserCopier is Copier {
+  fn put(self, text: Str) -> Copier.put {
+    claim (result is :copied) == (Clipboard.write(text) returned true)
+
+    if await Clipboard.write(text) { :copied } else { :refused }
+  }
+}
+
 pub view DareButton() {
   // If the browser won't copy the link, it's shown to be copied by hand.
   var uncopied: Text? = none
@@ -19,7 +34,8 @@ pub view DareButton() {
   action copy_link() {
     skip if running
 
-    claim before Clipboard.write(_) { last dare.flaw_in returned none }
+    claim before Copier.put(_) { last dare.flaw_in returned none }
+    claim never uses Clipboard.write except [Copier.put]
 
     if dare.flaw_in(desk.deck) is some(flaw) {
       toasts.show(excuse(flaw), kind: :warning, duration: 8s)
@@ -27,7 +43,7 @@ pub view DareButton() {
     }
 
     link = "{window.location.origin}{window.location.pathname}?{dare.query_for(desk.deck)}"
-    if await Clipboard.write(link) {
+    if await Copier.put(link) is :copied {
       toasts.show(
         "Link copied. Your friend gets the picture and the pins, but not the hops.",
         kind: :success,

@@ -29,6 +29,28 @@ test "a dare's link gives a friend a puzzle that the sender's cards solve" {
   expect pin_place(friend, "A") == "translate(500 100)"
 }
 
+type RefusingCopier {}
+
+RefusingCopier is Copier {
+  fn put(self, _text: Str) -> Copier.put { :refused }
+}
+
+test "if the clipboard refuses, the same link is shown, and opens the dare"
+    with Copier = RefusingCopier {} {
+  sender = open_tab("/")
+  open_leaf(sender, "Sketchbook")
+  sender.click("Dare a friend to match it")
+  link = sender.value("Copy this link")
+  expect Copier.put.calls.map(call => call.args.text) == [link]
+  expect sender.count(css(".toast")) == 0
+
+  friend = open_tab("/?{link.cut('?').1 else ""}", browser: "friend")
+  expect friend.is_visible("The Dare") and friend.count(css(".pin")) == 4
+  for letter in ["A", "B", "C", "D"] {
+    expect pin_place(friend, letter) == pin_place(sender, letter)
+  }
+}
+
 test "a sketch with a dead end isn't sent" {
   tab = open_tab("/")
   open_leaf(tab, "Sketchbook")
