@@ -124,3 +124,15 @@ test "O and Undo go on repeating while they're held" {
   wait(1s)
   expect hops_shown(tab) == 2
 }
+
+test "an arrow that's let go after the focus has left its pin is a step of its own" {
+  tab = open_tab("/")
+  tab.focus("Pin A")
+  tab.key_down("up")
+  tab.focus("One hop")
+  tab.key_up("up")
+  tab.type("Turn", "35")
+  tab.click("Undo")
+  expect pin_place(tab, "A") == "translate(70 870)"
+  expect cards_shown(tab)[0] == "Card A: 1/2 of the way, no turn"
+}
