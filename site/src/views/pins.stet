@@ -24,6 +24,11 @@ view Pushpin(card: Card) {
     desk.move_pin(card.letter, pegs.nudged(card.pin, right, down, desk.peg_places))
   }
 
+  // A drag goes on until the pointer lets go, whatever the keys and the focus do.
+  fn finish_nudging() {
+    if grip.held_letter is none { desk.finish_adjusting() }
+  }
+
   // Chromium ignores touch-action inside an <svg>. Preventing the touch keeps a drag from turning
   // into a scroll, and the rest of the sheet still scrolls the page.
   <g
@@ -38,7 +43,8 @@ view Pushpin(card: Card) {
     on.pointermove={}
     on.touchstart.prevent={}
     on.keydown={nudge(event)}
-    on.keyup={if grip.held_letter is none { desk.finish_adjusting() }}
+    on.keyup={finish_nudging()}
+    on.blur={finish_nudging()}
   >
     <g class="body">
       <circle class="halo" cy="-40" r="25"/>
