@@ -18,11 +18,11 @@ steps. A browser that's killed can lose the last minute of what was saved.
 
 The page is written in Stet, whose pages are experimental, and it has been tried only in Chromium.
 
-    stet run --watch    # serves it at http://127.0.0.1:8080, and needs Node 22.15 or later
-    stet prove          # proves the claims
-    stet test           # runs the tests, some of them in Chromium
-    stet test --scripts # also checks pictures of the page, and needs Python 3
-    stet release        # writes the site to site/dist
+    stet run --watch     # serves it at http://127.0.0.1:8080, and needs Node 22.15 or later
+    stet prove           # proves the claims
+    stet test            # runs the tests, some of them in Chromium
+    stet test --scripts  # also checks pictures of the page, and needs Python 3
+    stet release         # writes the site to site/dist
 
 In site/src, rules/ has plain functions and their claims, state/ has the vars, and views/ draws them.
 
@@ -41,9 +41,9 @@ In site/src, rules/ has plain functions and their claims, state/ has the vars, a
 | A dare has been tried before it's sent. | A deck is called fair just when three trial runs match it, and a run that opens with each of its cards scores 99.6% on both counts. A fair deck is refused as too easy just when the cards that the friend is dealt match it in one trial run. The button copies a link only for a deck that's fair and not too easy. A link opens only a deck that wins the three trials and has as many cards as the link says. If it reads as such a deck, which is fair and has turns that the slider can set, it opens. | That the link holds the deck that was checked, that later runs match it too, and that the same link is shown to be copied by hand if the clipboard refuses. |
 | Undo brings back the cards that this plate had, and never another's. | A change puts the cards from before it last among the steps, and only steps older than the last 100 are dropped. One that ends as it began leaves Undo and Redo as they were. Undo and Redo each move by one step if there is one, and lose or reorder none. Beginning, undoing or redoing a step touches no other plate's saved cards or steps. | That each change on the page begins a step on the open plate, that the page shows the cards that come back, and that steps outlast a reload and reach other tabs. |
 
-All that's drawn is only tested, and so are the pace, taps and drags, saving and the code in a link. Tests also
-check that each plate can be matched with the page's controls, and that its answer stops matching if
-one slider is a notch off or any ban is lifted.
+All that's drawn is only tested, and so are the pace, taps and drags, held keys, saving and the code
+in a link. Tests also check that each plate can be matched with the page's controls, and that its
+answer stops matching if one slider is a notch off or any ban is lifted.
 
 The `tested claim`s in state/ say that the flags, the run, the verdict, the cards and what's saved
 agree. They aren't proved, but are checked after every event of every page test. Those tests change
@@ -67,13 +67,13 @@ Apart from the one about hopping, the proofs say nothing of a call that panics.
 - Changing a card sweeps the dust away, so the counts always belong to the cards on show.
 - A trail stops at the sheet's edge. If its footprint is off the sheet, an arrow inside the nearest
   edge points toward it, and the report says so. A flea whose run ends off the sheet isn't drawn.
-- A press on a pin is a tap, which only opens its card, until the pointer is 5 screen pixels from where
-  it went down. From then on it's a drag, even if it comes back.
-- H acts once for each press, and the other keys repeat while they're held. An arrow with Alt, Control
-  or Meta is left to the browser by the pins and the magnifying glass.
-- Undo takes back the latest change to the open plate, whichever tab made it. A whole drag, or a held
-  arrow key, is one step, or none if the cards end as they began. A change that's made after an Undo
-  drops the steps that could have been redone.
+- A press on a pin is a tap, which only opens its card, until the pointer is 5 screen pixels from
+  where it went down. From then on it's a drag, even if it comes back.
+- H acts once for each press, and the other keys repeat while they're held. An arrow with Alt,
+  Control or Meta is left to the browser by the pins and the magnifying glass.
+- Undo takes back the latest change to the open plate, whichever tab made it. A whole drag, or
+  an arrow that's held on a pin, is one step, or none if the cards end as they began. A change that's
+  made after an Undo drops the steps that could have been redone.
 - A sketch can be sent as a puzzle only if its own cards match it with a little to spare, whichever
   is played first. Those are trial runs, so the right cards can still miss once in a while. A link
   is held to less, so that old ones go on opening, and those may need a few tries.
