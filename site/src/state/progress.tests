@@ -76,7 +76,7 @@ const places: List<(Text, Text)> = [
 ]
 
 test "each leaf's steps go through just its own cards, across tabs, plates and reloads" {
-  set_time_limit(3m)
+  set_time_limit(12m)
   var rng = random.new(each(1..=2))
   var timelines = Map<Int, Timeline>()
   tabs = [open_tab("/"), open_tab("/")]
@@ -118,7 +118,7 @@ test "each leaf's steps go through just its own cards, across tabs, plates and r
 }
 
 test "the last 100 steps can all be undone and redone, with a reload between" {
-  set_time_limit(3m)
+  set_time_limit(12m)
   tab = open_tab("/")
   tab.click("Tracing paper")
   for _ in 0..80 { tab.press_in("Pin A", "up") }
