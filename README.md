@@ -55,9 +55,13 @@ Apart from the one about hopping, the proofs say nothing of a call that panics.
 
 - A hop goes from a tenth to nine tenths of the way, in fifteen notches, and turns in steps of 5°.
   There are one to seven cards.
+- A card's width is flat, 1/4, 1/2, 3/4 or full, and it can be mirrored. A hop first multiplies the
+  flea's distance to the left or right of the pin by the width, and a mirror swaps the two sides.
+  Then it goes its part of the way and turns, and leaves one footprint. Cards are dealt at full
+  width and unmirrored, and so are those in older saves and links.
 - The flea picks among the allowed cards in proportion to the areas of their copies of the picture,
-  with a floor for the smallest, which counts as 3% of the picture. With even odds, a fern would
-  never grow its tip.
+  which the width multiplies. There's a floor for the smallest, which counts as 3% of the picture,
+  so flat cards get played. With even odds, a fern would never grow its tip.
 - Any dead end stops the flea from starting, even one that no card leads to.
 - The first 40 hops are counted and inked but not judged, since the flea starts off the picture.
 - A match needs 99.5% of the footprints on the target, and 99.5% of the target covered. A footprint
@@ -65,6 +69,10 @@ Apart from the one about hopping, the proofs say nothing of a call that panics.
   distances are taken across and down, on a grid, and nothing off the sheet is close to anything.
   Any cards that do that will do.
 - Changing a card sweeps the dust away, so the counts always belong to the cards on show.
+- The tracing paper is lifted once the flea has started. Its caption then says that it comes back
+  when a card is changed, whether its switch is on or off.
+- Each surprise is drawn afresh, and has a better than one in five chance of a narrowed or mirrored
+  card. Some of those are ferns with stalks.
 - A trail stops at the sheet's edge. If its footprint is off the sheet, an arrow inside the nearest
   edge points toward it, and the report says so. A flea whose run ends off the sheet isn't drawn.
 - A press on a pin is a tap, which only opens its card, until the pointer is 5 screen pixels from
