@@ -2,6 +2,7 @@ import random { Rng }
 import ./deck { Letter, deck_with }
 import ./hop { Stride }
 import ./plates { Plate }
+import ./puzzle { fingerprint }
 import ./run { run_of }
 import ./sketch
 import ./spot { Coordinate, Pin }
@@ -114,4 +115,14 @@ test "a friend gets the pins and nothing else" {
   expect puzzle_for(Puzzle.of(:star).answer).dealt == Puzzle.of(:star).dealt
   expect puzzle_for(Puzzle.of(:fern).answer).dealt.cards
     .all(it => it.stride == :half and it.turn == 0)
+}
+
+test "links from before widths keep their pictures, and the codes that they're saved under" {
+  first_sketch = "000c0001f4006400b4010c00034e02bc00b4020c00009a02bc00b403020001f401f400c8"
+  triangle = "0008000046037000b401080003a2037000b402080001f4008700b4"
+  newer = from_link(first_sketch, size: 4) else panic("it doesn't open")
+  older = from_link(triangle) else panic("it doesn't open")
+  expect fingerprint(newer) == "80170605.246 79985490.520"
+  expect fingerprint(older) == "80169218.018 101313678.613"
+  expect deck_code.write(newer) == first_sketch and deck_code.write(older) == triangle
 }

@@ -58,3 +58,27 @@ test "a deck that's one notch off isn't a match" {
     }
   }
 }
+
+// Sums that change if any spot of the deck's target moves, or any card is drawn out of turn.
+pub fn fingerprint(deck: Deck) -> Text {
+  var across = 0.0, down = 0.0
+  for i, spot in (Target.of(deck) else panic("it has a dead end")).spots {
+    across += F64(1 + i % 7) * spot.x
+    down += F64(1 + i % 7) * spot.y
+  }
+
+  "{across.to_fixed(3)} {down.to_fixed(3)}"
+}
+
+// These were taken before cards had a width or a mirror.
+test "the first seven plates keep their pictures" {
+  expect Plate.all[..7].map(plate => fingerprint(Puzzle.of(plate).answer)) == [
+    "80169218.018 101313678.613",
+    "79769349.991 80195252.755",
+    "65112768.684 87310386.456",
+    "80168875.540 79805062.938",
+    "80414410.093 88096907.261",
+    "77397085.121 81720740.890",
+    "78876566.578 77331210.077",
+  ]
+}

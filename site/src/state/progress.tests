@@ -63,6 +63,29 @@ test "what was saved before there were steps opens with none, and Undo goes back
   expect turns(tab) == ["35° clockwise", "no turn"] and tab.is_disabled("Undo")
 }
 
+// The page saved this before cards had widths. A was turned to 35°, then to 70°, and then undone.
+const saved_before_widths = """
+  \{"open":"","decks":\{"triangle":"0008000046037000d701080003a2037000b40208000320012c00b4"},
+  "histories":\{"triangle":\{"past":["0008000046037000b401080003a2037000b40208000320012c00b4"],
+  "start":"0008000046037000d701080003a2037000b40208000320012c00b4",
+  "future":["0008000046037000fa01080003a2037000b40208000320012c00b4"]}},"matched":[]}
+  """
+
+test "cards and steps that were saved before there were widths open as they did" {
+  tab = open_blank_tab()
+  tab.store(:local, "flea-progress", saved_before_widths)
+  tab.visit("/")
+  expect cards_shown(tab)[0] == "Card A: 1/2 of the way, 35° clockwise"
+  for (button, turn) in [
+    ("Redo", "70° clockwise"), ("Undo", "35° clockwise"), ("Undo", "no turn"),
+  ] {
+    tab.click(button)
+    expect turns(tab) == [turn, "no turn"]
+  }
+
+  expect tab.is_disabled("Undo") and tab.is_disabled("Start over")
+}
+
 // All the cards that a leaf has had, oldest first, and which of them are on show.
 data Timeline { versions: List<List<Text>>, at: Int = 0 }
 
