@@ -15,5 +15,5 @@ pub fn copy_by(card: Card, deck: Deck, target: Target, size: Size) -> List<Spot>
 }
 
 fn could_reach(cards: [Card], spot: Spot, target: Target) -> Bool {
-  cards.any(card => target.covers(card.hop().carry_back(spot)))
+  cards.any(card => card.hop().carry_back(spot) is some(from) and target.covers(from))
 }

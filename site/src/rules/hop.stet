@@ -29,6 +29,17 @@ pub fn Stride.scale(self) -> F64 { 1.0 - @way }
 // Degrees round the pin, clockwise.
 pub type Turn = Int where -180 <= it <= 180
 
+pub type Share = F64 where 0.0 <= it <= 1.0
+
+// How much is kept of the flea's distance to the left or right of the pin.
+pub table Width  | label: Str   | share: Share {
+  flat           | "flat"       | 0.0
+  quarter        | "1/4 width"  | 0.25
+  half           | "1/2 width"  | 0.5
+  three_quarters | "3/4 width"  | 0.75
+  full           | "full width" | 1.0
+}
+
 // The prover can't see inside sin and cos. So each whole degree is worked out when the page is
 // built, and is checked then neither to stretch nor to shrink anything.
 data Heading { cos: F64, sin: F64 }
@@ -39,18 +50,33 @@ const headings: List<Heading> = List.filled_by(360, degrees => {
   Heading { cos: angle.cos(), sin: angle.sin() }
 })
 
-// A hop multiplies the flea's offset from the pin by the complex number `real + imaginary·i`.
-pub type Hop { pub readonly pin: Spot, pub readonly real: F64, pub readonly imaginary: F64 }
+// A hop first multiplies the flea's offset to the right of the pin by `across`, which is negative
+// for a mirror. Then it multiplies the whole offset by the complex number `real + imaginary·i`.
+pub type Hop {
+  pub readonly pin: Spot,
+  pub readonly across: F64,
+  pub readonly real: F64,
+  pub readonly imaginary: F64,
+}
   claim 0.0 <= @pin.x <= 1000.0 and 0.0 <= @pin.y <= 1000.0
+  claim @across.abs() <= 1.0
   claim @real.abs() <= 1.0 and @imaginary.abs() <= 1.0
   claim @real * @real + @imaginary * @imaginary <= 0.811
 
-pub fn Hop.new(pin: Pin, stride: Stride, turn: Turn) -> Hop {
+pub fn Hop.new(
+  pin: Pin,
+  stride: Stride,
+  turn: Turn,
+  width: Width = :full,
+  is_mirrored: Bool = false,
+) -> Hop {
   // It's about that pin, and leaves just the part of the way that its stride doesn't go.
   spec left = 1.0 - stride.way
   claim result.pin.x == F64(pin.x) and result.pin.y == F64(pin.y)
   claim (result.real * result.real + result.imaginary * result.imaginary - left * left).abs()
     <= 2e-6
+
+  claim result.across == if is_mirrored { -width.share } else { width.share }
 
   heading = headings[turn.floor_mod(360)]
   scale = stride.scale()
@@ -59,17 +85,26 @@ pub fn Hop.new(pin: Pin, stride: Stride, turn: Turn) -> Hop {
   spec length = heading.cos * heading.cos + heading.sin * heading.sin
   prove (real * real + imaginary * imaginary - scale * scale * length).abs() <= 1e-9
   prove scale * scale * length <= 0.8105
-  Hop { pin: pin.spot(), real, imaginary }
+  across = if is_mirrored { -width.share } else { width.share }
+  Hop { pin: pin.spot(), across, real, imaginary }
 }
 
 // Where this hop takes a flea that stands at `from`.
 pub fn Hop.carry(self, from: Spot) -> Spot {
-  (dx, dy) = (from.x - @pin.x, from.y - @pin.y)
+  (dx, dy) = (@across * (from.x - @pin.x), from.y - @pin.y)
   Spot { x: @pin.x + (@real * dx - @imaginary * dy), y: @pin.y + (@imaginary * dx + @real * dy) }
 }
 
-// Where a flea stood, if this hop took it to `to`.
-pub fn Hop.carry_back(self, to: Spot) -> Spot {
+// Where a flea stood, if this hop took it to `to`. Returns none for a flat hop, which lands a whole
+// row of spots on one.
+pub fn Hop.carry_back(self, to: Spot) -> Spot? {
+  if @across == 0.0 { return none }
+  narrowed = @swing_back(to)
+  Spot { x: @pin.x + (narrowed.x - @pin.x) / @across, y: narrowed.y }
+}
+
+// Undoes the stride and the turn, but not the width or the mirror.
+pub fn Hop.swing_back(self, to: Spot) -> Spot {
   (dx, dy) = (to.x - @pin.x, to.y - @pin.y)
   factor = @real * @real + @imaginary * @imaginary
   Spot {

@@ -37,7 +37,35 @@ test "distances shrink by just the stride" (pin: Pin, stride: Stride, turn: Turn
   expect apart.is_near((1.0 - stride.way) * a.spot().distance(b.spot()), 1e-6)
 }
 
-test "carrying back undoes a hop" (pin: Pin, stride: Stride, turn: Turn, from: Pin) {
-  hop = Hop(pin, stride, turn)
-  expect hop.carry_back(hop.carry(from.spot())).distance(from.spot()) < 1e-6
+test "a hop narrows and mirrors first, and then goes its way and turns" {
+  pin = Pin { x: 500, y: 500 }
+  from = Spot { x: 440.0, y: 620.0 }
+  for (width, plain, mirrored) in [
+    (Width.flat, 500.0, 500.0),
+    (Width.quarter, 492.5, 507.5),
+    (Width.half, 485.0, 515.0),
+    (Width.three_quarters, 477.5, 522.5),
+    (Width.full, 470.0, 530.0),
+  ] {
+    expect lands_at(Hop(pin, :half, 90, width: width), from, 440.0, plain)
+    expect lands_at(Hop(pin, :half, 90, width: width, is_mirrored: true), from, 440.0, mirrored)
+  }
+}
+
+test "carrying back undoes any hop but a flat one" (
+  pin: Pin,
+  stride: Stride,
+  turn: Turn,
+  width: Width,
+  is_mirrored: Bool,
+  from: Pin,
+) {
+  hop = Hop(pin, stride, turn, width: width, is_mirrored: is_mirrored)
+  to = hop.carry(from.spot())
+  if width == :flat {
+    expect hop.carry_back(to) is none
+    expect hop.swing_back(to).distance(Pin { x: pin.x, y: from.y }.spot()) < 1e-6
+  } else {
+    expect hop.carry_back(to) is some(back) and back.distance(from.spot()) < 1e-6
+  }
 }
