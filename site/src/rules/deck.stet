@@ -1,5 +1,5 @@
 // The hop cards, and which of them may follow which.
-import ./hop { Hop, Stride, Turn }
+import ./hop { Hop, Stride, Turn, Width }
 import ./spot { Pin, Spot }
 
 // A card keeps its letter and its ink when others come and go. Red is left for stray footprints.
@@ -21,10 +21,14 @@ pub data Card {
   pin: Pin,
   stride: Stride = :half,
   turn: Turn = 0,
+  width: Width = :full,
+  is_mirrored: Bool = false,
   bans: List<Letter> = [],
 }
 
-pub fn Card.hop(self) -> Hop { Hop(@pin, @stride, @turn) }
+pub fn Card.hop(self) -> Hop {
+  Hop(@pin, @stride, @turn, width: @width, is_mirrored: @is_mirrored)
+}
 
 // A card leaves the flea just as far from its pin as it says, whatever its turn. These distances
 // are squared, and the slack is for rounding.
@@ -137,14 +141,19 @@ pub fn Deck.put(edit self, take card: Card) {
   @cards[at] = card
 }
 
-// Gives every card the stride and the turn of `model`.
+// Gives every card the stride, the turn, the width and the mirror of `model`.
 pub fn Deck.copy_hop(edit self, model: Card) {
   claim @cards.size == old @cards.size
   claim every at, before in old @cards {
-    identical(@cards[at], Card { ..before, stride: model.stride, turn: model.turn })
+    identical(@cards[at], Card {
+      ..model,
+      letter: before.letter,
+      pin: before.pin,
+      bans: before.bans,
+    })
   }
 
-  @cards = @cards.map(card => Card { ..card, stride: model.stride, turn: model.turn })
+  @cards = @cards.map(card => Card { ..model, letter: card.letter, pin: card.pin, bans: card.bans })
 }
 
 // Adds a card that hops like `model` toward another pin. Returns its letter, or none if the deck is
@@ -155,11 +164,11 @@ pub fn Deck.add(edit self, model: Card, pin: Pin) -> Letter? {
   claim every card in old @cards { @cards.has(card) }
   claim if result is some(added) {
     @cards.size == old @cards.size + 1
-      and @cards.has(Card { letter: added, pin, stride: model.stride, turn: model.turn })
+      and @cards.has(Card { ..model, letter: added, pin, bans: [] })
   }
 
   letter = try Letter.all.first_where(letter => @card(letter) is none)
-  var cards = @cards + [Card { letter, pin, stride: model.stride, turn: model.turn }]
+  var cards = @cards + [Card { ..model, letter, pin, bans: [] }]
   cards.sort_by(card => Int(card.letter))
   self = try Deck.of(cards)
   letter

@@ -72,3 +72,11 @@ test "a ban changes only the card that it names" (before: Card, next: Letter, is
     expect card.allows(letter) == (if letter == next { is_allowed } else { before.allows(letter) })
   }
 }
+
+test "a copied hop and an added card both take the model's width and mirror" {
+  model = Card { letter: :a, pin: middle, width: :quarter, is_mirrored: true }
+  var deck = deck_with([[], []])
+  deck.copy_hop(model)
+  expect deck.add(model, middle) == some(:c)
+  expect deck.cards.all(card => card.width == :quarter and card.is_mirrored)
+}

@@ -10,6 +10,14 @@ test "a code that's out in the world keeps its meaning" {
   expect parse("01080503e801020087")?.cards == some([card])
 }
 
+test "a width and a mirror go above the stride" {
+  card = Card { letter: :b, pin: Pin { x: 1000, y: 258 }, stride: :half, turn: -45, bans: [:a, :c] }
+  expect parse("01180503e801020087")?.cards == some([Card { ..card, width: :three_quarters }])
+  expect parse("01880503e801020087")?.cards == some([Card { ..card, is_mirrored: true }])
+  expect parse("01c80503e801020087")?.cards
+    == some([Card { ..card, width: :flat, is_mirrored: true }])
+}
+
 test "a damaged code isn't a deck" {
   for code in [
     "",
@@ -17,6 +25,7 @@ test "a damaged code isn't a deck" {
     "01080503e8010200",                      // It's cut short.
     "07080503e801020087",                    // There's no card H.
     "010f0503e801020087",                    // There's no such stride.
+    "01580503e801020087",                    // There's no such width.
     "01080503e901020087",                    // The pin is off the sheet.
     "01080503e801020169",                    // It turns by 181 degrees.
     "01080503e80102008701080503e801020087",  // It has two cards B.

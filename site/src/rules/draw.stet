@@ -8,13 +8,15 @@ pub spec fn has_choice(cards: [Card], bans: [Letter]) -> Bool {
 
 // A gentle hop makes a large copy of the picture, and needs more footprints to fill it. So a card
 // is drawn in proportion to its copy's area, or a fern would never grow its tip. The floor keeps
-// the boldest cards from being forgotten: a copy counts as at least 3% of the picture.
+// the boldest cards and the flat ones from being forgotten: a copy counts as at least 3% of the
+// picture.
 pub fn weight(card: Card) -> Int {
-  spec area = 1000.0 * (1.0 - card.stride.way) * (1.0 - card.stride.way)
+  spec area = 1000.0 * (1.0 - card.stride.way) * (1.0 - card.stride.way) * card.width.share
   claim 30 <= result <= 810
   claim if area < 30.0 { result == 30 } else { (F64(result) - area).abs() <= 0.501 }
 
-  (1000.0 * card.stride.scale() * card.stride.scale()).round().to_int_clamped(30, 1000)
+  scale = card.stride.scale()
+  (1000.0 * scale * scale * card.width.share).round().to_int_clamped(30, 1000)
 }
 
 fn tickets_of(cards: [Card], bans: [Letter]) -> List<Int> {

@@ -1,4 +1,4 @@
-import ./hop { Stride }
+import ./hop { Stride, Width }
 import ./spot { Pin }
 
 fn cards_with(strides: [Stride]) -> List<Card> {
@@ -16,6 +16,18 @@ fn times_drawn(cards: [Card], bans: [Letter], draws: Int) -> List<Int> {
 test "a card's tickets are the thousandths of the picture in its copy, and never fewer than 30" {
   expect Stride.all.map(stride => weight(cards_with([stride])[0]))
     == [810, 694, 640, 563, 500, 444, 360, 333, 250, 160, 146, 111, 63, 40, 30]
+}
+
+test "a width multiplies a card's tickets down to the same floor, and a mirror changes none" {
+  is_mirrored = each(false, true)
+  for (stride, tickets) in [
+    (Stride.tenth, [30, 203, 405, 608, 810]),
+    (Stride.half, [30, 63, 125, 188, 250]),
+    (Stride.two_thirds, [30, 30, 56, 83, 111]),
+  ] {
+    card = Card { ..cards_with([stride])[0], is_mirrored }
+    expect Width.all.map(width => weight(Card { ..card, width })) == tickets
+  }
 }
 
 test "the boldest card is drawn once in 28 beside the gentlest" {

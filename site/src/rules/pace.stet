@@ -13,11 +13,14 @@ pub fn speed(hops_made: Size) -> F64 {
 
 pub fn is_slow_enough_to_follow(hops_made: Size) -> Bool { speed(hops_made) < 6.0 }
 
-// Where the flea is when it's `part` of the way through a hop. It spirals in if the card turns.
+// Where the flea is when it's `part` of the way through a hop. It spirals in if the card turns, and
+// is narrowed or mirrored little by little on the way.
 pub fn in_flight(card: Card, from: Spot, part: F64) -> Spot {
   pin = card.pin.spot()
   scale = card.stride.scale().pow(part)
-  angle = (from.y - pin.y).atan2(from.x - pin.x) + F64(card.turn).to_radians() * part
-  radius = scale * from.distance(pin)
+  across = 1.0 + (card.hop().across - 1.0) * part
+  (dx, dy) = (across * (from.x - pin.x), from.y - pin.y)
+  angle = dy.atan2(dx) + F64(card.turn).to_radians() * part
+  radius = scale * dx.hypot(dy)
   Spot { x: pin.x + radius * angle.cos(), y: pin.y + radius * angle.sin() }
 }
