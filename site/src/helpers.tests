@@ -22,6 +22,17 @@ pub fn toggle_bans(tab: BrowserTab, card: Str, followers: [Str]) {
   for next in followers { tab.click("{next} may follow {card}") }
 }
 
+// Width's notches run from 0, which is flat, to 4, which is full.
+pub fn set_width(tab: BrowserTab, card: Str, notch: Int) {
+  open_card(tab, card)
+  tab.type("Width", "{notch}")
+}
+
+pub fn toggle_mirror(tab: BrowserTab, card: Str) {
+  open_card(tab, card)
+  tab.click("Mirror")
+}
+
 pub fn sheet() -> Text { css(".sheet > svg") }
 
 // Where a pin stands, as in "translate(500 135)".

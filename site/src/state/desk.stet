@@ -77,6 +77,8 @@ pub fn set_allowed(next: Letter, is_allowed: Bool) {
   change(it => it.put(card))
 }
 
+pub fn set_mirrored(is_mirrored: Bool) { change(it => it.put(Card { ..@selected, is_mirrored })) }
+
 pub fn copy_hop_to_all() { change(it => it.copy_hop(@selected)) }
 
 pub fn add_card() {

@@ -7,7 +7,13 @@ with test_tabs
 
 const names: List<Text> = ["A", "B", "C", "D", "E", "F", "G"]
 
-data PlainCard { name: Text, turn: Int = 0, bans: List<Text> = [] }
+data PlainCard {
+  name: Text,
+  turn: Int = 0,
+  quarters: Int = 4,
+  is_mirrored: Bool = false,
+  bans: List<Text> = [],
+}
 
 // `played` has the name of the card behind each footprint.
 data Model {
@@ -39,6 +45,8 @@ fn Model.stuck_cards(self) -> List<Text> {
 fn PlainCard.in_words(self) -> Text {
   var words = "Card {@name}: 1/2 of the way, "
   words += if @turn == 0 { "no turn" } else { "{@turn}° clockwise" }
+  words += [", flat", ", 1/4 width", ", 1/2 width", ", 3/4 width", ""][@quarters]
+  if @is_mirrored { words += ", mirrored" }
   for i, ban in @bans.sorted() {
     words += if i == 0 {
       ", never followed by "
@@ -58,20 +66,20 @@ fn PlainCard.in_words(self) -> Text {
 fn edit_a_card(tab: BrowserTab, edit model: Model, edit rng: Rng) {
   var cards = copy model.cards
   at = rng.below(cards.size)
-  (name, turn) = (copy cards[at].name, cards[at].turn)
+  PlainCard { name, turn, quarters, is_mirrored, .. } = copy cards[at]
   open_card(tab, name)
-  match rng.below(10) {
+  match rng.below(12) {
     0 => {
       cards[at].turn = 5 * rng.below(3)
       tab.type("Turn", "{cards[at].turn}")
     }
     1 if cards.size > 1 => {
-      for edit card in cards { card.turn = turn }
+      for edit card in cards { card = PlainCard { ..card, turn, quarters, is_mirrored } }
       tab.click("Same hop for all")
     }
     2 if cards.size < 7 => {
       free = names.first_where(it => cards.all(card => card.name != it)) else panic("there's room")
-      cards.push(PlainCard { name: free, turn })
+      cards.push(PlainCard { name: free, turn, quarters, is_mirrored })
       cards.sort_by(card => card.name[..])
       tab.click("Add a card")
     }
@@ -79,6 +87,14 @@ fn edit_a_card(tab: BrowserTab, edit model: Model, edit rng: Rng) {
       cards.remove(at)
       for edit card in cards { card.bans.retain(ban => ban != name) }
       tab.click("Remove")
+    }
+    4 => {
+      cards[at].quarters = rng.below(5)
+      tab.type("Width", "{cards[at].quarters}")
+    }
+    5 => {
+      cards[at].is_mirrored = not is_mirrored
+      tab.click("Mirror")
     }
     else => {
       next = copy cards[rng.below(cards.size)].name

@@ -3,7 +3,7 @@ import ../helpers { hops_shown, laid_out, open_card, pin_place }
 
 with test_tabs
 
-type Handle = pin | stride | turn
+type Handle = pin | stride | turn | width
 
 // Drags one of card A's handles by way of these pixels to the right of where it is, and lets go.
 fn drag(tab: BrowserTab, handle: Handle, path: [F64]) {
@@ -11,20 +11,24 @@ fn drag(tab: BrowserTab, handle: Handle, path: [F64]) {
     :pin => css(".sheet")
     :stride => "Part of the way"
     :turn => "Turn"
+    :width => "Width"
   }
 
   box = tab.bounding_box(target)
+
+  // Width starts at its right end, so it's dragged to the left.
   (x, y) = match handle {
     :pin => (0.07 * box.width, 0.84 * box.height)
     :stride => (8.0 / 14.0 * box.width, box.height / 2.0)
     :turn => (box.width / 2.0, box.height / 2.0)
+    :width => (box.width - 8.0, box.height / 2.0)
   }
 
   before = laid_out(tab)
   tab.point_at(target, x, y)
   tab.pointer_down()
   for right in path {
-    tab.point_at(target, x + right, y)
+    tab.point_at(target, if handle == :width { x - right } else { x + right }, y)
     expect (laid_out(tab) == before) == (right == 0.0)
 
     // A key that's let go in mid-drag doesn't end the drag.

@@ -6,6 +6,8 @@ with test_tabs
 type Change =
   | stride
   | turn
+  | width
+  | mirror
   | ban
   | nudge
   | add
@@ -33,6 +35,8 @@ fn make(tab: BrowserTab, change: Change) {
   match change {
     :stride => tab.type("Part of the way", "3")
     :turn => tab.type("Turn", "45")
+    :width => tab.type("Width", "2")
+    :mirror => tab.click("Mirror")
     :ban => tab.click("C may follow A")
     :nudge => tab.press_in("Pin A", "up")
     :add => tab.click("Add a card")

@@ -76,6 +76,7 @@ test "cards and steps that were saved before there were widths open as they did"
   tab.store(:local, "flea-progress", saved_before_widths)
   tab.visit("/")
   expect cards_shown(tab)[0] == "Card A: 1/2 of the way, 35° clockwise"
+  expect tab.value("Width") == "4" and not tab.is_checked("Mirror")
   for (button, turn) in [
     ("Redo", "70° clockwise"), ("Undo", "35° clockwise"), ("Undo", "no turn"),
   ] {

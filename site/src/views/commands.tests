@@ -67,6 +67,7 @@ test "the help opens and closes" {
   tab = open_tab("/")
   tab.click("How it works")
   expect tab.has_text(role(:dialog), "Its first 40 hops are a warm-up.")
+  expect tab.has_text(role(:dialog), "by the card's Width, and Mirror swaps left and right.")
   tab.press("escape")
   expect tab.count(css("dialog")) == 0
 }

@@ -4,6 +4,9 @@ label, legend { font-size: 1rem; font-weight: 400; }
 label { gap: 0.1rem; }
 input[type="range"] { width: 100%; }
 
+.shape { display: grid; grid-template-columns: 1fr auto; align-items: center; gap: 1.25rem; }
+.shape label:has([role="switch"]) { gap: 0.4rem; }
+
 fieldset { display: flex; flex-flow: row wrap; gap: 0.3rem; margin: 0; padding: 0; border: 0; }
 legend { margin-bottom: 0.35rem; padding: 0; }
 

@@ -1,7 +1,7 @@
 // The controls for one card.
 import icons { Icon }
 import ../rules/deck { Card }
-import ../rules/hop { Stride, Turn }
+import ../rules/hop { Stride, Turn, Width }
 import ../rules/wording { turn_in_words }
 import ../state/desk
 
@@ -49,6 +49,7 @@ pub view Editor(card: Card) {
         on.change={desk.finish_adjusting()}
       />
     </label>
+    <Shape card={card}/>
     <Successors card={card}/>
     <footer>
       <button class="small" disabled={desk.deck.cards.size == 1} on.click={desk.copy_hop_to_all()}>
@@ -58,6 +59,38 @@ pub view Editor(card: Card) {
         <Icon name={icons.trash_2}/>"Remove"
       </button>
     </footer>
+  </div>
+}
+
+view Shape(card: Card) {
+  fn set_width(notch: Int) {
+    width = Width.all.get(notch) else return
+    desk.adjust(Card { ..desk.selected, width })
+  }
+
+  <div class="shape">
+    <label>
+      <span>"Its copy is " <b>{card.width.label}</b> "."</span>
+      <input
+        type="range"
+        aria-label="Width"
+        aria-valuetext={card.width.label}
+        min="0"
+        max={Width.all.size - 1}
+        value={Int(card.width)}
+        on.input={set_width(value)}
+        on.change={desk.finish_adjusting()}
+      />
+    </label>
+    <label>
+      <input
+        type="checkbox"
+        role="switch"
+        checked={card.is_mirrored}
+        on.change={desk.set_mirrored(checked)}
+      />
+      "Mirror"
+    </label>
   </div>
 }
 

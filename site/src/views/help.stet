@@ -25,11 +25,19 @@ pub view Help() {
         "one shape that's made of its own shrunken copies, a copy for each card. To match a plate, "
         "find those copies in it. The tracing paper shows you one at a time."
       </p>
+      <h3>"Width and Mirror"</h3>
+      <p>
+        "A hop first multiplies the flea's distance to the left or right of the pin by the card's "
+        "Width, and Mirror swaps left and right. Its height stays. Then it goes its part of the way "
+        "and turns. So a narrow card makes a slim copy, a mirrored one makes a copy that curls the "
+        "other way, and a flat one draws a line through its pin."
+      </p>
       <h3>"The small print"</h3>
       <ul>
         <li>"The flea never plays a card straight after one that forbids it."</li>
         <li>
-          "Of the cards that it may play, it favors the gentle ones, whose copies are larger."
+          "Of the cards that it may play, it favors the gentle and the wide, whose copies are "
+          "larger. Even a flat card gets its turn."
         </li>
         <li>"Its first {warm_up_hops} hops are a warm-up. They're counted, but not judged."</li>
         <li>
