@@ -78,4 +78,15 @@ pub fn mend_triangle(tab: BrowserTab) {
   for _ in 0..6 { tab.press("shift+left") }
 }
 
+// Sets the Spleenwort's cards to its answer.
+pub fn grow_spleenwort(tab: BrowserTab) {
+  for (card, notch, turn, width) in [("A", 1, 5, 4), ("B", 11, -50, 3), ("C", 11, 60, 3), ("D", 13, 0, 0)] {
+    set_width(tab, card, width)
+    tab.type("Part of the way", "{notch}")
+    tab.type("Turn", "{turn}")
+  }
+
+  toggle_mirror(tab, "C")
+}
+
 pub fn open_leaf(tab: BrowserTab, title: Str) { tab.click(css(".name", text: title)) }

@@ -1,4 +1,4 @@
-// The seven pictures that the page asks for, and what it says about each.
+// The nine pictures that the page asks for, and what it says about each.
 pub table Plate | numeral: Str | title: Str {
   triangle      | "I"          | "Triangle"
   snowflake     | "II"         | "Snowflake"
@@ -7,6 +7,8 @@ pub table Plate | numeral: Str | title: Str {
   star          | "V"          | "Star"
   fern          | "VI"         | "Fern"
   dragon        | "VII"        | "Dragon"
+  coast | "VIII" | "Coast"
+  spleenwort | "IX" | "Spleenwort"
 }
 
 pub table brief(plate: Plate) -> Str {
@@ -17,6 +19,8 @@ pub table brief(plate: Plate) -> Str {
   :star      => "The pins and the hops are right. Which cards must never follow which? Ask the stray footprints."
   :fern      => "A fern is a smaller fern with two leaflets under it. The pins are right, and the rest is up to you."
   :dragon    => "A dragon is two smaller dragons. Card A is nearly right, but card B has lost its pin and its turn."
+  :coast => "Each half of this coast is the whole coast again, but no turn alone will lay it there. The pins are right."
+  :spleenwort => "This fern has a stalk, slim leaves, and one leaf that curls the other way. The pins are right."
 }
 
 pub table hint(plate: Plate) -> Str {
@@ -27,6 +31,8 @@ pub table hint(plate: Plate) -> Str {
   :star      => "The star has no rim. The flea walks the rim by going from one pin to the pin next door, either way round."
   :fern      => "Card A keeps five sixths of the fern and barely leans. The leaflets are a third of its size, and lean by 55° and 60°."
   :dragon    => "Each half has half the area, so both go 1−1/√2 of the way. Both turn counterclockwise, by 45° and by 135°."
+  :coast => "Both cards go 1−1/√3 of the way, at full width and mirrored. Each turns by 150°, A clockwise and B counterclockwise."
+  :spleenwort => "Card A is as it was in the Fern. The leaves are a third of the size at 3/4 width, and lean by 50° and 60°. One is mirrored. The stalk is the whole fern, a fifth as tall and pressed flat."
 }
 
 // This is shown once the plate has been matched.
@@ -38,4 +44,6 @@ pub table moral(plate: Plate) -> Str {
   :star      => "A footprint's place spells out the cards that led to it. Forbid a pair, and you cut a hole at every scale."
   :fern      => "Michael Barnsley's idea: cover a picture with shrunken copies of itself, and those hops will draw it."
   :dragon    => "That's Heighway's dragon. Fold a strip of paper in half many times, open each crease to a right angle, and you get it too."
+  :coast => "That's Koch's curve, of dimension log 4 / log 3, about 1.262. It takes four plain copies of itself, or just two in a mirror."
+  :spleenwort => "That's Barnsley's fern, after the black spleenwort. One flat card draws the foot of the stalk, and the others carry it into every stem and vein."
 }

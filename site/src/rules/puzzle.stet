@@ -17,6 +17,8 @@ pub fn Puzzle.of(plate: Plate) -> Puzzle {
     :star => banning(pins([(500, 90), (937, 408), (770, 922), (230, 922), (63, 408)]), [1, 4])
     :fern => fern()
     :dragon => dragon()
+    :coast => coast()
+    :spleenwort => spleenwort()
   }
 }
 
@@ -58,6 +60,27 @@ fn dragon() -> Puzzle {
   Puzzle {
     answer: deck_of(pegs[..2], [(:root_two, -45), (:root_two, -135)]),
     dealt: deck_of([pegs[0], pegs[2]], [(:root_two, -20), (:half, 0)]),
+    pegs,
+  }
+}
+
+fn coast() -> Puzzle {
+  pegs = pins([(70, 620), (930, 620)])
+  var answer = deck_of(pegs, [(:root_three, 150), (:root_three, -150)])
+  for card in copy answer.cards { answer.put(Card { ..card, is_mirrored: true }) }
+  Puzzle { answer, dealt: straight(pegs, :half), pegs }
+}
+
+fn spleenwort() -> Puzzle {
+  pegs = pins([(782, 104), (366, 772), (446, 847), (420, 950)])
+  var answer =
+    deck_of(pegs, [(:sixth, 5), (:two_thirds, -50), (:two_thirds, 60), (:four_fifths, 0)])
+  answer.put(Card { ..answer.cards[1], width: :three_quarters })
+  answer.put(Card { ..answer.cards[2], width: :three_quarters, is_mirrored: true })
+  answer.put(Card { ..answer.cards[3], width: :flat })
+  Puzzle {
+    answer,
+    dealt: deck_of(pegs, [(:quarter, 0), (:half, -30), (:half, 30), (:three_quarters, 0)]),
     pegs,
   }
 }

@@ -1,3 +1,4 @@
+import ./hop { Width }
 import ./run { run_of }
 import ./verdict { Target, Verdict, hops_in_a_run }
 
@@ -25,8 +26,8 @@ test "every answer can be set with the page's pegs and sliders" {
   }
 }
 
-// The decks that are one notch or one ban away from this one.
-fn near_misses(deck: Deck) -> List<Deck> {
+// The cards that are one notch, one mirror or one ban short of this deck's.
+fn near_misses(deck: Deck) -> List<Card> {
   var cards = List<Card>()
   for card in deck.cards {
     for step in [-1, 1] {
@@ -34,29 +35,71 @@ fn near_misses(deck: Deck) -> List<Deck> {
       if Stride.all.get(Int(card.stride) + step) is some(stride) {
         cards.push(Card { ..card, stride })
       }
+
+      if Width.all.get(Int(card.width) + step) is some(width) { cards.push(Card { ..card, width }) }
     }
+
+    if card.is_mirrored { cards.push(Card { ..card, is_mirrored: false }) }
 
     for ban in card.bans {
       cards.push(Card { ..card, bans: card.bans.filter(it => it != ban) })
     }
   }
 
-  cards.map(card => {
-    var changed = deck
-    changed.put(card)
-    changed
-  })
+  cards
 }
 
-test "a deck that's one notch off isn't a match" {
+fn with_card(deck: Deck, card: Card) -> Deck {
+  var changed = deck
+  changed.put(card)
+  changed
+}
+
+fn verdict_on(plate: Plate, deck: Deck) -> Verdict {
+  target_of(Puzzle.of(plate)).judge(run_of(deck, hops_in_a_run))
+}
+
+test "a deck that's one notch off isn't a match, unless that only lengthens the spleenwort's stalk" {
   set_time_limit(2m)
   for plate in Plate.all {
     puzzle = Puzzle.of(plate)
     target = target_of(puzzle)
-    for deck in near_misses(puzzle.answer) {
-      expect not target.judge(run_of(deck, hops_in_a_run)).is_match()
+    for card in near_misses(puzzle.answer) {
+      verdict = target.judge(run_of(with_card(puzzle.answer, card), hops_in_a_run))
+      is_longer_stalk =
+        plate == :spleenwort and card.letter == :d and card.stride == :three_quarters
+      expect verdict.is_match() == is_longer_stalk
     }
   }
+}
+
+test "every plate is dealt at full width and unmirrored, and the last two with their pins right" {
+  for plate in Plate.all {
+    expect Puzzle.of(plate).dealt.cards.all(card => card.width == :full and not card.is_mirrored)
+  }
+
+  coast_pins = pins([(70, 620), (930, 620)])
+  spleenwort_pins = pins([(782, 104), (366, 772), (446, 847), (420, 950)])
+  expect coast().dealt.cards.map(card => card.pin) == coast_pins
+  expect spleenwort().dealt.cards.map(card => card.pin) == spleenwort_pins
+}
+
+test "the coast peaks at 500, 372, and is mostly missed with either mirror off" {
+  peak = target_of(coast()).spots.min_by(spot => spot.y) else panic("it has spots")
+  expect peak.distance(Pin { x: 500, y: 372 }.spot()) < 1.0
+  answer = coast().answer
+  for card in answer.cards {
+    expect verdict_on(:coast, with_card(answer, Card { ..card, is_mirrored: false })).accuracy()
+      < 200
+  }
+}
+
+test "the spleenwort's stalk may be mirrored, but about a tenth of it is bare without one" {
+  var deck = spleenwort().answer
+  deck.put(Card { ..deck.cards[3], is_mirrored: true })
+  expect verdict_on(:spleenwort, deck).is_match()
+  deck.remove(:d)
+  expect 850 <= verdict_on(:spleenwort, deck).coverage() <= 920
 }
 
 // Sums that change if any spot of the deck's target moves, or any card is drawn out of turn.

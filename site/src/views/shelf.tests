@@ -1,6 +1,7 @@
 import test_tabs { css, open_blank_tab, open_tab, wait }
 import ../helpers {
-  cards_shown, counts_shown, inks_near, mend_triangle, open_card, open_leaf, pin_place, toggle_bans,
+  cards_shown, counts_shown, grow_spleenwort, inks_near, mend_triangle, open_card, open_leaf,
+  pin_place, toggle_bans,
 }
 
 with test_tabs
@@ -50,6 +51,39 @@ test "the fern's hint solves it" {
 
   tab.click("Skip to the end")
   expect tab.is_visible("A match!")
+}
+
+test "the coast and the spleenwort follow the dragon, and their hints solve them" {
+  set_time_limit(2m)
+  tab = open_tab("/")
+  expect tab.texts(css(".name"))[6..] == ["Dragon", "Coast", "Spleenwort", "Sketchbook"]
+  open_leaf(tab, "Coast")
+  tab.click("Skip to the end")
+  expect tab.is_visible("Plate VIII") and tab.is_visible("Not yet")
+  for (card, turn) in [("A", "150"), ("B", "-150")] {
+    open_card(tab, card)
+    tab.type("Part of the way", "7")
+    tab.type("Turn", turn)
+    tab.click("Mirror")
+  }
+
+  tab.click("Skip to the end")
+  expect tab.is_visible("A match!") and tab.has_text(css(".moral"), "Koch's curve")
+
+  tab.click("On to the Spleenwort")
+  tab.click("Skip to the end")
+  expect tab.is_visible("Plate IX") and tab.is_visible("Not yet")
+  grow_spleenwort(tab)
+  expect cards_shown(tab) == [
+    "Card A: 1/6 of the way, 5° clockwise",
+    "Card B: 2/3 of the way, 50° counterclockwise, 3/4 width",
+    "Card C: 2/3 of the way, 60° clockwise, 3/4 width, mirrored",
+    "Card D: 4/5 of the way, no turn, flat",
+  ]
+
+  tab.click("Skip to the end")
+  expect tab.is_visible("A match!") and tab.has_text(css(".moral"), "Barnsley's fern")
+  expect tab.count(css(".seal")) == 2 and tab.is_visible("On to the Sketchbook")
 }
 
 test "turning the page stops the flea, and each plate keeps its own cards" {
