@@ -1,5 +1,5 @@
 import test_tabs { css, open_tab }
-import ../helpers { has_ink, inks_near, open_card }
+import ../helpers { grow_spleenwort, has_ink, inks_near, open_card, open_leaf, toggle_bans }
 
 with test_tabs
 
@@ -22,4 +22,23 @@ test "the tracing is lifted by its switch, and while the flea is out" {
   expect tab.count(css("#tracing")) == 1
   tab.click("One hop")
   expect tab.count(css("#tracing")) == 0
+}
+
+test "the tracing shows a flat card's line, and leaves its copy out after a ban" {
+  set_time_limit(2m)
+  tab = open_tab("/")
+  open_leaf(tab, "Spleenwort")
+  grow_spleenwort(tab)
+  open_card(tab, "D")
+  for y in [945.0, 860.0, 780.0] { expect inks_near(tab, "#tracing", 420.0, y) != [] }
+  for (x, y) in [(420.0, 765.0), (420.0, 960.0), (410.0, 860.0), (430.0, 860.0)] {
+    expect inks_near(tab, "#tracing", x, y) == []
+  }
+
+  open_card(tab, "A")
+  expect inks_near(tab, "#tracing", 423.0, 745.0) != []
+  toggle_bans(tab, "D", ["A"])
+  open_card(tab, "A")
+  expect inks_near(tab, "#tracing", 423.0, 745.0) == []
+  for (x, y) in [(350.0, 605.0), (500.0, 675.0)] { expect inks_near(tab, "#tracing", x, y) != [] }
 }
