@@ -4,6 +4,7 @@ import browser
 import ../rules/collage
 import ../rules/verdict { dust_of }
 import ../state/desk
+import ../state/outing
 import ./paint
 
 // This is few enough to repaint while a pin is dragged.
@@ -47,7 +48,9 @@ pub view TracingSwitch() {
     <span>
       "Tracing paper"
       <small>
-        if desk.target is none {
+        if outing.run is not none {
+          "Comes back when you change a card."
+        } else if desk.target is none {
           "Shows a draft of what the flea would draw."
         } else {
           "Shows where card {desk.selected.letter.label} would carry the picture."

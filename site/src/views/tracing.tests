@@ -1,5 +1,7 @@
 import test_tabs { css, open_tab }
-import ../helpers { grow_spleenwort, has_ink, inks_near, open_card, open_leaf, toggle_bans }
+import ../helpers {
+  grow_spleenwort, has_ink, inks_near, open_card, open_leaf, set_width, toggle_bans, toggle_mirror,
+}
 
 with test_tabs
 
@@ -41,4 +43,21 @@ test "the tracing shows a flat card's line, and leaves its copy out after a ban"
   open_card(tab, "A")
   expect inks_near(tab, "#tracing", 423.0, 745.0) == []
   for (x, y) in [(350.0, 605.0), (500.0, 675.0)] { expect inks_near(tab, "#tracing", x, y) != [] }
+}
+
+test "once the flea has started, the caption says when the tracing comes back" {
+  start = each("Let it hop", "One hop", "Skip to the end")
+  (leaf, usual) = each(
+    ("Triangle", "Shows where card A would carry the picture."),
+    ("Sketchbook", "Shows a draft of what the flea would draw."),
+  )
+  tab = open_tab("/")
+  open_leaf(tab, leaf)
+  set_width(tab, "B", 2)
+  set_width(tab, "C", 0)
+  tab.click(start)
+  expect tab.texts(css(".tracing small")) == ["Comes back when you change a card."]
+  toggle_mirror(tab, "A")
+  expect tab.texts(css(".tracing small")) == [usual] and tab.count(css("#tracing")) == 1
+  expect tab.is_visible("The flea is waiting, with ink on its feet.")
 }
