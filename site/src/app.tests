@@ -1,5 +1,5 @@
-import test_tabs { css, open_tab, wait }
-import ./helpers { counts_shown, hops_shown, open_leaf, tally_shown }
+import test_tabs { BoundingBox, BrowserTab, css, open_tab, wait }
+import ./helpers { counts_shown, hops_shown, is_inside, open_leaf, tally_shown }
 
 with test_tabs
 
@@ -56,6 +56,37 @@ test "the page fits a phone, and the sheet stays put when the verdict comes" {
   tab.click("Skip to the end")
   expect tab.is_visible("Not yet") and not tab.overflows_horizontally(css("html"))
   expect (tab.bounding_box(css(".sheet")).y - tab.bounding_box(css("h1")).y).is_near(gap, 0.1)
+}
+
+// Opens a dare, which makes the shelf its longest, and lays out seven cards.
+fn open_crowded(width: Int, height: Int) -> BrowserTab {
+  tab = open_tab("/?dare=0008000046037000b401080003a2037000b402080001f4008700b4")
+  tab.resize(width, height)
+  for _ in 0..4 { tab.click("Add a card") }
+  expect tab.count(css(".stamp")) == 11 and tab.count(css(".face")) == 7
+  tab
+}
+
+test "at 1280 by 800, the shelf, the sheet, the hop buttons and the card's controls are all in view" {
+  tab = open_crowded(1280, 800)
+  tab.type("Turn", "-135")
+  window = BoundingBox { x: 0.0, y: 0.0, width: 1280.0, height: 800.0 }
+  for part in [
+    "h1", ".stamp", ".sheet", ".controls", ".face", ".editor", ".revisions", ".tracing",
+  ] {
+    expect tab.bounding_boxes(css(part)).all(box => is_inside(box, window))
+  }
+}
+
+test "at 390 wide, every plate and the card's controls fit, and nothing scrolls sideways" {
+  tab = open_crowded(390, 800)
+  expect not tab.overflows_horizontally(css("html"))
+  for box in tab.bounding_boxes(css(".stamp, .name, .face, .editor :is(input, button)")) {
+    expect 0.0 <= box.x and box.x + box.width <= 390.0
+  }
+
+  names = tab.bounding_boxes(css(".name"))
+  for at, name in names { expect not names[..at].any(other => other.overlaps(name)) }
 }
 
 test "no run of clicks and keys breaks the page or its tally" {

@@ -1,5 +1,5 @@
 // Ways to read the page back, which all the page tests share.
-import test_tabs { BrowserTab, TestColor, css }
+import test_tabs { BoundingBox, BrowserTab, TestColor, css }
 
 pub fn number_in(text: Str) -> Int {
   text.replace(",", "").words().list().filter_map(word => word.to_int()).first()
@@ -53,6 +53,11 @@ pub fn drag_pin(tab: BrowserTab, from: (F64, F64), to: (F64, F64)) {
   tab.pointer_up()
 }
 
+pub fn is_inside(inner: BoundingBox, outer: BoundingBox) -> Bool {
+  outer.x <= inner.x and inner.x + inner.width <= outer.x + outer.width
+    and outer.y <= inner.y and inner.y + inner.height <= outer.y + outer.height
+}
+
 // The colors that a canvas has within 4 units of a spot on the sheet.
 pub fn inks_near(tab: BrowserTab, canvas: Str, x: F64, y: F64) -> List<TestColor> {
   scale = tab.bounding_box(css(canvas)).width / 1000.0
@@ -80,7 +85,9 @@ pub fn mend_triangle(tab: BrowserTab) {
 
 // Sets the Spleenwort's cards to its answer.
 pub fn grow_spleenwort(tab: BrowserTab) {
-  for (card, notch, turn, width) in [("A", 1, 5, 4), ("B", 11, -50, 3), ("C", 11, 60, 3), ("D", 13, 0, 0)] {
+  for (card, notch, turn, width) in [
+    ("A", 1, 5, 4), ("B", 11, -50, 3), ("C", 11, 60, 3), ("D", 13, 0, 0),
+  ] {
     set_width(tab, card, width)
     tab.type("Part of the way", "{notch}")
     tab.type("Turn", "{turn}")

@@ -4,7 +4,7 @@ import random { Rng }
 import ./deck { Card, Deck, Letter }
 import ./hop { Stride, Turn }
 import ./pegs { on_sheet }
-import ./spot { Pin, Spot }
+import ./spot { Pin, Spot, extent }
 import ./verdict { dust_of }
 
 const middle = Pin { x: 500, y: 500 }
@@ -105,10 +105,6 @@ fn span(spots: [Spot]) -> F64 {
   (left, right) = extent(spots.map(spot => spot.x))
   (top, bottom) = extent(spots.map(spot => spot.y))
   max(right - left, bottom - top)
-}
-
-fn extent(numbers: [F64]) -> (F64, F64) {
-  (numbers.min() else panic("a deck has pins"), numbers.max() else panic("a deck has pins"))
 }
 
 fn rosette(petals: Int, stride: Stride, turn: Turn) -> List<Card> {

@@ -16,6 +16,11 @@ pub fn Spot.is_on_sheet(self) -> Bool {
   0.0 <= @x <= F64(sheet_size) and 0.0 <= @y <= F64(sheet_size)
 }
 
+// The least and the greatest of some distances across, or of some distances down.
+pub fn extent(numbers: [F64]) -> (F64, F64) {
+  (numbers.min() else panic("there are no spots"), numbers.max() else panic("there are no spots"))
+}
+
 pub type Coordinate = Int where 0 <= it <= sheet_size
 
 // A place where a pin can stand, which is always on the sheet.

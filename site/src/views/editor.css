@@ -1,4 +1,4 @@
-.editor { gap: 0.6rem; border-top: 5px solid var(--ink); }
+.editor { gap: 0.3rem; padding-block: 0.55rem 0.7rem; border-top: 5px solid var(--ink); }
 h2, b { color: var(--ink); }
 label, legend { font-size: 1rem; font-weight: 400; }
 label { gap: 0.1rem; }

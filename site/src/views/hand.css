@@ -1,13 +1,14 @@
-.hand { grid-area: hand; display: grid; gap: 0.75rem; }
+.hand { grid-area: hand; display: grid; gap: 0.55rem; }
 
 @media (width < 46rem) {
   .hand { margin-top: 0.9rem; }
 }
 
+/* A card has room for all that can be written on it, or the sliders would jump as it grew. */
 .cards {
   display: grid;
   grid-template-columns: repeat(auto-fill, minmax(4.4rem, 1fr));
-  grid-auto-rows: 7.4rem;
+  grid-auto-rows: 8.9rem;
   gap: 0.5rem;
 }
 
@@ -46,15 +47,17 @@
 .drawn { translate: 0 -0.45rem; }
 .barred { opacity: 0.35; }
 
-.front { display: grid; justify-items: center; padding-top: 0.55rem; }
+.front { display: grid; justify-items: center; padding-top: 0.25rem; }
 .front b { position: absolute; top: 0.25rem; left: 0.35rem; font-size: 1.05rem; }
-.front svg { width: 2.9rem; height: 2.9rem; margin: 0 0 0.15rem 0.9rem; overflow: visible; }
-.front rect { fill: none; stroke: var(--paper-edge); stroke-width: 25; }
-.front polygon { fill: currentColor; fill-opacity: 0.22; stroke: currentColor; stroke-width: 20; }
+.front svg { width: 2.8rem; height: 2.8rem; margin-left: 1.1rem; }
+.front svg > * { vector-effect: non-scaling-stroke; stroke-linejoin: round; }
+.front rect, .original { fill: none; stroke: var(--paper-edge); }
+.front polygon { fill: currentColor; fill-opacity: 0.22; stroke: currentColor; }
+.flag { fill: currentColor; fill-opacity: 0.6; stroke: currentColor; }
 .front circle { fill: currentColor; }
 
 .way { color: var(--black-ink); font-size: 1.05rem; font-weight: 700; }
-.extras { display: flex; gap: 0.3em; color: var(--pencil); font-size: 0.8rem; }
+.extras { display: grid; justify-items: center; color: var(--pencil); font-size: 0.75rem; line-height: 1.08; }
 .extras s { color: var(--stray); }
 
 .foot {

@@ -2,8 +2,8 @@
 import icons { Icon }
 import widgets/tabs
 import ../rules/deck { Card, most_cards }
-import ../rules/spot { Pin }
-import ../rules/wording { card_in_words }
+import ../rules/spot { Pin, Spot, extent }
+import ../rules/wording { card_in_words, shape_in_words }
 import ../state/desk
 import ../state/outing
 import ./editor { Editor }
@@ -79,6 +79,7 @@ view Face(card: Card) {
         if card.turn != 0 {
           <span>"{if card.turn > 0 { "↻" } else { "↺" }}{card.turn.abs()}°"</span>
         }
+        for words in shape_in_words(card) { <span>{words}</span> }
         if not card.bans.is_empty() { <s>{card.bans.map(letter => letter.label).join("")}</s> }
       </span>
     </span>
@@ -92,16 +93,39 @@ view Face(card: Card) {
   </span>
 }
 
-// The whole sheet, and the smaller square that this card would carry it into.
-view Diagram(card: Card) {
-  live corners = [(0, 0), (1000, 0), (1000, 1000), (0, 1000)].map(((x, y)) => {
-    corner = card.hop().carry(Pin { x, y }.spot())
-    "{corner.x.to_fixed(0)},{corner.y.to_fixed(0)}"
-  })
+const sheet_corners = [(0, 0), (1000, 0), (1000, 1000), (0, 1000)]
 
-  <svg viewBox="-60 -60 1120 1120">
+// A square looks the same in a mirror, so the sheet has a flag on it, which flies to the right.
+const flag_corners = [(300, 850), (300, 150), (800, 350), (300, 550)]
+
+// This leaves room for a pin at the sheet's very edge.
+const diagram_margin = 80.0
+
+// The whole sheet, and the smaller copy that this card would carry it into. The copy can swing far
+// off the sheet, so the diagram is scaled to hold both.
+view Diagram(card: Card) {
+  live sheet = spots_at(sheet_corners)
+  live flag = spots_at(flag_corners)
+  live corners = @sheet.map(spot => card.hop().carry(spot))
+
+  <svg viewBox={frame_around(@sheet + @corners)}>
     <rect width="1000" height="1000"/>
-    <polygon points={@corners.join(" ")}/>
+    <polyline class="original" points={points_of(@flag)}/>
+    <polygon points={points_of(@corners)}/>
+    <polyline class="flag" points={points_of(@flag.map(spot => card.hop().carry(spot)))}/>
     <circle cx={card.pin.x} cy={card.pin.y} r="75"/>
   </svg>
+}
+
+fn spots_at(places: [(Int, Int)]) -> List<Spot> { places.map(((x, y)) => Pin { x, y }.spot()) }
+
+fn points_of(spots: [Spot]) -> Text {
+  spots.map(spot => "{spot.x.to_fixed(0)},{spot.y.to_fixed(0)}").join(" ")
+}
+
+fn frame_around(spots: [Spot]) -> Text {
+  (left, right) = extent(spots.map(spot => spot.x))
+  (top, bottom) = extent(spots.map(spot => spot.y))
+  (width, height) = (right - left + 2.0 * diagram_margin, bottom - top + 2.0 * diagram_margin)
+  "{left - diagram_margin} {top - diagram_margin} {width} {height}"
 }

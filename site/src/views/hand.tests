@@ -1,5 +1,7 @@
-import test_tabs { css, open_tab, role, wait }
-import ../helpers { cards_shown, counts_shown, hops_shown, open_card, tally_shown, toggle_bans }
+import test_tabs { BrowserTab, css, open_tab, role, wait }
+import ../helpers {
+  cards_shown, counts_shown, hops_shown, is_inside, open_card, set_width, tally_shown, toggle_bans,
+}
 
 with test_tabs
 
@@ -137,4 +139,57 @@ test "a card's diagram shows where it carries the sheet" {
   // The top left corner is (-800, -300) from pin C. Halved and turned, that's (150, -400).
   points = tab.attribute(css("#card-c polygon"), "points")
   expect points == some("950,-100 950,400 450,400 450,-100")
+}
+
+test "a card's diagram is narrowed, and its flag flies the other way in a mirror" {
+  tab = open_tab("/")
+  set_width(tab, "C", 2)
+
+  // Distances from pin C, at (800, 300), are halved going down and quartered going across.
+  expect tab.attribute(css("#card-c polygon"), "points") == "600,150 850,150 850,650 600,650"
+  expect tab.attribute(css("#card-c .flag"), "points") == "675,575 675,225 800,325 675,425"
+  tab.click("Mirror")
+  expect tab.attribute(css("#card-c polygon"), "points") == "1000,150 750,150 750,650 1000,650"
+  expect tab.attribute(css("#card-c .flag"), "points") == "925,575 925,225 800,325 925,425"
+  tab.type("Width", "0")
+  expect tab.attribute(css("#card-c polygon"), "points") == "800,150 800,150 800,650 800,650"
+  expect tab.texts(css("#card-c .extras > *")) == ["flat", "mirrored"]
+}
+
+// All that's on card A's face is inside it, and no part lies over another.
+fn expect_clear_face(tab: BrowserTab) {
+  diagram = tab.bounding_box(css("#card-a svg"))
+  expect tab.bounding_boxes(css("#card-a svg > *")).all(shape => is_inside(shape, diagram))
+
+  face = tab.bounding_box(css("#card-a"))
+  parts = tab.bounding_boxes(css("#card-a :is(b, svg, .way, .extras > *, .foot)"))
+  for at, part in parts {
+    expect is_inside(part, face) and not parts[..at].any(other => other.overlaps(part))
+  }
+}
+
+test "a card's diagram stays clear of its writing, and all that a card can say fits on it" {
+  set_time_limit(2m)
+  tab = open_tab("/")
+  tab.resize(each(1280, 390), 800)
+  for _ in 0..4 { tab.click("Add a card") }
+  open_card(tab, "A")
+  tab.type("Part of the way", "0")
+  tab.type("Turn", "120")
+  expect_clear_face(tab)
+
+  tab.type("Width", "3")
+  tab.click("Mirror")
+  toggle_bans(tab, "A", ["B", "C", "D", "E", "F", "G"])
+  expect tab.texts(css("#card-a :is(.way, .extras > *)"))
+    == ["1/10", "↻120°", "3/4 width", "mirrored", "BCDEFG"]
+  expect_clear_face(tab)
+
+  // This has the longest fraction and the most bans, and swings the copy off every side in turn.
+  tab.type("Part of the way", "4")
+  tab.click("A may follow A")
+  for turn in -180..180 by 45 {
+    tab.type("Turn", "{turn}")
+    expect_clear_face(tab)
+  }
 }

@@ -1,5 +1,5 @@
 .shelf { max-width: 100%; margin-inline-start: auto; }
-.shelf :global([role="tablist"]) { gap: 0; margin: 0; padding: 0; border: 0; box-shadow: none; overflow-x: auto; }
+.shelf :global([role="tablist"]) { flex-wrap: wrap; gap: 0; margin: 0; padding: 0; border: 0; box-shadow: none; }
 
 .shelf :global([role="tab"]) {
   position: relative;
@@ -7,10 +7,9 @@
   flex: none;
   justify-items: center;
   gap: 0.15rem;
-  width: 4.3rem;
   height: auto;
   margin: 0;
-  padding: 0.35rem 0 0;
+  padding: 0.35rem 0.3rem 0;
   border: 0;
   background: none;
   box-shadow: none;
@@ -41,7 +40,7 @@
 .seal {
   position: absolute;
   top: 0;
-  right: 0.2rem;
+  left: calc(50% + 0.8rem);
   display: grid;
   place-items: center;
   width: 1.15rem;
@@ -50,4 +49,12 @@
   background: #1d7a4d;
   color: white;
   font-size: 0.7rem;
+}
+
+/* On a phone the shelf has two rows, so that no plate is out of sight. */
+@media (width < 46rem) {
+  .shelf { width: 100%; }
+  .shelf :global([role="tablist"]) { display: grid; grid-template-columns: repeat(auto-fill, minmax(3.7rem, 1fr)); }
+  .shelf :global([role="tab"]) { padding-inline: 0; }
+  .name { font-size: 0.72rem; }
 }
