@@ -115,6 +115,15 @@ test "a friend gets the pins and nothing else" {
   expect puzzle_for(Puzzle.of(:star).answer).dealt == Puzzle.of(:star).dealt
   expect puzzle_for(Puzzle.of(:fern).answer).dealt.cards
     .all(it => it.stride == :half and it.turn == 0)
+  expect puzzle_for(Puzzle.of(:spleenwort).answer).dealt.cards
+    .all(it => it.width == :full and not it.is_mirrored)
+}
+
+test "a link with widths and mirrors opens whole, and not if it's cut short at any character" {
+  deck = Puzzle.of(each(Plate.coast, Plate.spleenwort)).answer
+  (size, code) = (deck.cards.size, deck_code.write(deck))
+  expect query_for(deck) == "cards={size}&dare={code}" and from_link(code, size: size) == some(deck)
+  for kept in 0..code.size { expect from_link(code[..kept], size: size) is none }
 }
 
 test "links from before widths keep their pictures, and the codes that they're saved under" {

@@ -1,5 +1,8 @@
-import test_tabs { css, open_tab, wait }
-import ../helpers { cards_shown, mend_triangle, open_card, open_leaf, pin_place, toggle_bans }
+import test_tabs { BrowserTab, css, open_tab, wait }
+import ../helpers {
+  cards_shown, mend_triangle, open_card, open_leaf, pin_place, set_width, toggle_bans,
+  toggle_mirror,
+}
 
 with test_tabs
 
@@ -81,6 +84,37 @@ test "a sketch whose cards are those that the friend would be dealt isn't sent" 
   expect cards_shown(tab) == ["A", "B", "C"].map(it => "Card {it}: 1/2 of the way, no turn")
   tab.click("Dare a friend to match it")
   expect tab.copied() is none and tab.has_text(css(".toast"), too_easy)
+}
+
+fn is_match_at_the_end(tab: BrowserTab) -> Bool {
+  tab.click("Skip to the end")
+  expect tab.is_visible("A match!") != tab.is_visible("Not yet")
+  tab.is_visible("A match!")
+}
+
+test "a dare carries a mirror and a width, and the friend has to find both" {
+  set_time_limit(2m)
+  sender = open_tab("/")
+  open_leaf(sender, "Sketchbook")
+  open_card(sender, "D")
+  sender.click("Remove")
+  sender.type("Part of the way", "8")
+  sender.click("Same hop for all")
+  toggle_mirror(sender, "A")
+  set_width(sender, "B", 2)
+  sender.click("Dare a friend to match it")
+  (_, query) = (sender.copied() else panic("no link was copied")).cut('?')
+
+  friend = open_tab("/?{query else ""}", browser: "friend")
+  expect cards_shown(friend) == ["A", "B", "C"].map(it => "Card {it}: 1/2 of the way, no turn")
+  friend.click("Hint")
+  expect friend.has_text(css("details"), "Card A: 1/2 of the way, no turn, mirrored.")
+  toggle_mirror(friend, "A")
+  expect not is_match_at_the_end(friend)
+  set_width(friend, "B", 2)
+  expect is_match_at_the_end(friend)
+  toggle_mirror(friend, "A")
+  expect not is_match_at_the_end(friend)
 }
 
 test "a sketch of one card, which any hop would match, isn't sent" {
