@@ -2,7 +2,7 @@
 import math { tau }
 import random { Rng }
 import ./deck { Card, Deck, Letter }
-import ./hop { Stride, Turn }
+import ./hop { Stride, Turn, Width }
 import ./pegs { on_sheet }
 import ./spot { Pin, Spot, extent }
 import ./verdict { dust_of }
@@ -26,18 +26,21 @@ pub fn surprise(seed: Int) -> Deck {
     cards = match rng.below(3) {
       0 => whirl(edit rng)
       1 => doily(edit rng)
-      else => frond(edit rng)
+      else => if rng.below(3) == 0 { frond(edit rng) } else { stalked_fern(edit rng) }
     }
 
     if fitted(deck_of(cards)) is some(deck) { return deck }
   }
 }
 
-// A few buds, which a gentle card in the middle winds inward.
+// A few buds, which a gentle card in the middle winds inward. They may be slim or mirrored.
 fn whirl(edit rng: Rng) -> List<Card> {
   petals = rng.between(2, 5)
   var cards =
     rosette(petals, if petals < 4 { :three_quarters } else { :four_fifths }, any_turn(edit rng))
+  width = pick([Width.full, :full, :three_quarters, :half], edit rng)
+  is_mirrored = rng.below(3) == 0
+  cards = cards.map(card => Card { ..card, width, is_mirrored })
   stride = pick([Stride.sixth, :fifth, :quarter], edit rng)
   cards.push(Card { letter: Letter.all[petals], pin: middle, stride, turn: 5 * rng.between(3, 10) })
   cards
@@ -82,6 +85,51 @@ fn frond(edit rng: Rng) -> List<Card> {
     },
     Card { letter: :c, pin: Pin { x: 500, y: 820 }, stride: leaflet, turn: 5 * rng.between(8, 20) },
   ]
+}
+
+// A relative of the spleenwort. Card D draws the foot of the stalk, and each of the others makes a
+// copy that stands on it.
+fn stalked_fern(edit rng: Rng) -> List<Card> {
+  foot = Pin { x: 500, y: 800 }
+  stride = pick([Stride.sixth, :fifth], edit rng)
+  crown = Card { letter: :a, pin: foot, stride, turn: 5 * rng.between(-1, 1) }
+  leaf = Card {
+    letter: :b,
+    pin: foot,
+    stride: pick([Stride.two_thirds, :golden, :three_fifths], edit rng),
+    width: pick([Width.half, :three_quarters], edit rng),
+  }
+
+  left = Card { ..leaf, turn: -5 * rng.between(8, 14), is_mirrored: rng.below(2) == 0 }
+  right = Card {
+    ..leaf,
+    letter: :c,
+    turn: 5 * rng.between(8, 14),
+    is_mirrored: not left.is_mirrored,
+  }
+
+  [
+    raised(crown, 100.0),
+    raised(left, 90.0),
+    raised(right, F64(rng.between(45, 90))),
+    Card { letter: :d, pin: foot, stride: :three_quarters, width: :flat },
+  ]
+}
+
+// Moves a card's pin, so that its copy is the same but stands `height` further up the sheet.
+fn raised(card: Card, height: F64) -> Card {
+  // Moving the pin moves the copy by the same, less what the hop makes of that move. So this works
+  // out what a step right and a step down each do to the copy, and solves for the mix.
+  pin = card.pin.spot()
+  right = card.hop().carry(Spot { x: pin.x + 1.0, y: pin.y })
+  down = card.hop().carry(Spot { x: pin.x, y: pin.y + 1.0 })
+  by_right = Spot { x: pin.x + 1.0 - right.x, y: pin.y - right.y }
+  by_down = Spot { x: pin.x - down.x, y: pin.y + 1.0 - down.y }
+  steps = height / (by_right.x * by_down.y - by_down.x * by_right.y)
+  Card {
+    ..card,
+    pin: on_sheet(Spot { x: pin.x + steps * by_down.x, y: pin.y - steps * by_right.x }),
+  }
 }
 
 // Moving and scaling the pins does the same to the dust. This does so until both fill the sheet.

@@ -33,3 +33,30 @@ test "every card of a surprise leads to all the others, so it draws just one pic
     for card in deck.cards { expect leads_to(card, deck) == deck.cards }
   }
 }
+
+fn is_stalked(deck: Deck) -> Bool { deck.cards.any(card => card.width == :flat) }
+
+test "well over one surprise in five has a narrowed or mirrored card, and many have stalks" {
+  set_time_limit(2m)
+  first = each(0, 100, 999_999_900)
+  decks = List.filled_by(100, i => surprise(first + i))
+  shaped = decks.count(deck => deck.cards.any(card => card.width != :full or card.is_mirrored))
+  expect 30 <= shaped <= 70 and 10 <= decks.count(is_stalked) < shaped
+}
+
+test "a surprise's stalk is upright, and its crown and both its leaves grow from it" {
+  set_time_limit(2m)
+  ferns = List.filled_by(200, seed => surprise(seed)).filter(is_stalked)
+  expect ferns.size >= 20
+  for fern in ferns {
+    stalk = fern.cards[3]
+    foot = stalk.pin.spot()
+    dust = dust_of(fern, 10_000) else panic("it has a dead end")
+    (top, _) = extent(dust.map(spot => stalk.hop().carry(spot).y))
+    expect stalk.width == :flat and stalk.turn == 0 and foot.y - top > 100.0
+    for card in fern.cards[..3] {
+      joint = card.hop().carry(foot)
+      expect (joint.x - foot.x).abs() < 3.0 and top <= joint.y < foot.y - 50.0
+    }
+  }
+}
