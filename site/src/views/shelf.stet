@@ -22,14 +22,12 @@ pub view Shelf() {
 }
 
 view Stamp(leaf: Leaf) {
+  // The markup reads what's saved, so it runs again at each move of a pin. This doesn't.
+  live dust = if leaf.puzzle() is some(puzzle) { dust_of(puzzle.answer, 4000) } else { none }
+
   <span class="stamp">
-    if leaf.puzzle() is some(puzzle) {
-      <Engraving
-        spots={dust_of(puzzle.answer, 4000) else []}
-        pixels={96}
-        width={8.0}
-        aria-hidden="true"
-      />
+    if @dust is some(spots) {
+      <Engraving spots={spots} pixels={96} width={8.0} aria-hidden="true"/>
     } else {
       <Icon name={icons.feather}/>
     }
