@@ -114,7 +114,18 @@ pub fn from_link(code: Str, size: Int? = none) -> Deck? {
 
 // The friend is given the pins, and has to find the hops and the bans.
 pub fn puzzle_for(answer: Deck) -> Puzzle {
+  claim every card in result.dealt.cards { card.width == :full and not card.is_mirrored }
+
   var dealt = copy answer
-  for card in answer.cards { dealt.put(Card { letter: card.letter, pin: card.pin }) }
+  for at, card in answer.cards {
+    invariant dealt.cards.size == answer.cards.size
+    invariant every i, it in dealt.cards {
+      it.letter == answer.cards[i].letter
+        and (i >= at or (it.width == :full and not it.is_mirrored))
+    }
+
+    dealt.put(Card { letter: card.letter, pin: card.pin })
+  }
+
   Puzzle { answer, dealt, pegs: answer.cards.map(card => card.pin) }
 }

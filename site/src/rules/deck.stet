@@ -30,12 +30,13 @@ pub fn Card.hop(self) -> Hop {
   Hop(@pin, @stride, @turn, width: @width, is_mirrored: @is_mirrored)
 }
 
-// A card leaves the flea just as far from its pin as it says, whatever its turn. These distances
-// are squared, and the slack is for rounding.
+// A card leaves the flea just as far from its pin as its width and its stride say, whatever its
+// turn and its mirror. These distances are squared, and the slack is for rounding.
 pub proof fn goes_its_stride(card: Card, from: Spot) {
   require hop.is_in_range(from)
 
-  spec before = from.squared_distance(card.hop().pin)
+  spec pin = card.hop().pin
+  spec before = hop.narrowed_square(card.width.share, from.x - pin.x, from.y - pin.y)
   spec after = card.hop().carry(from).squared_distance(card.hop().pin)
   spec left = 1.0 - card.stride.way
   claim card.hop().pin == card.pin.spot()
@@ -53,6 +54,36 @@ proof fn swap_factor(before: F64, after: F64, factor: F64, other: F64) {
   require 0.0 <= before <= 1e10, 0.0 <= after <= 1e11, 0.0 <= factor <= 1.0, 0.0 <= other <= 1.0
   require (after - factor * before).abs() <= 1e-3, (factor - other).abs() <= 2e-6
   claim (after - other * before).abs() <= 3e-6 * before + 0.01
+}
+
+// A card lands the flea where the same card at full width and unmirrored would, had the flea first
+// been moved straight across, by the width and then by the mirror.
+pub proof fn narrows_and_mirrors_first(card: Card, from: Spot) {
+  require hop.is_in_range(from)
+
+  spec pin = card.pin.spot()
+  spec right = card.width.share * (from.x - pin.x)
+  spec moved = Spot { x: if card.is_mirrored { pin.x - right } else { pin.x + right }, y: from.y }
+  spec plain = Hop(card.pin, card.stride, card.turn).carry(moved)
+  claim (card.hop().carry(from).x - plain.x).abs() <= 1e-6
+  claim (card.hop().carry(from).y - plain.y).abs() <= 1e-6
+}
+
+// At full width and unmirrored, a card only scales and turns, with no extra rounding. A target is
+// worked out afresh from its cards, so that's what keeps the pictures in old links.
+pub proof fn plain_card_only_scales_and_turns(card: Card, from: Spot) {
+  require hop.is_in_range(from), card.width == :full, not card.is_mirrored
+
+  spec leap = card.hop()
+  spec dx = from.x - leap.pin.x
+  spec dy = from.y - leap.pin.y
+  claim leap.carry(from).x == leap.pin.x + (leap.real * dx - leap.imaginary * dy)
+  claim leap.carry(from).y == leap.pin.y + (leap.imaginary * dx + leap.real * dy)
+
+  prove identical(leap.across, 1.0)
+  prove dx.abs() <= 1e5
+  prove identical(1.0 * dx, dx)
+  prove identical(leap.across * dx, dx)
 }
 
 pub fn Card.allows(self, next: Letter) -> Bool { not @bans.has(next) }

@@ -124,10 +124,22 @@ pub proof fn shrinks_distances(hop: Hop, a: Spot, b: Spot) {
   require is_in_range(a), is_in_range(b)
   claim hop.carry(a).squared_distance(hop.carry(b)) <= 0.82 * a.squared_distance(b) + 0.01
 
-  // Multiplying by a complex number multiplies each squared distance by its squared length.
+  // Narrowing and mirroring move no two spots apart. Then multiplying by a complex number
+  // multiplies each squared distance by its squared length.
   factor = hop.real * hop.real + hop.imaginary * hop.imaginary
-  apart = a.squared_distance(b)
+  apart = narrowed_square(hop.across, a.x - b.x, a.y - b.y)
+  narrowing_never_stretches(hop.across, a.x - b.x, a.y - b.y)
   prove (hop.carry(a).squared_distance(hop.carry(b)) - factor * apart).abs() <= 1e-3
+}
+
+// The squared length of an offset, once its part to the right has been multiplied by `across`.
+pub spec fn narrowed_square(across: F64, right: F64, down: F64) -> F64 {
+  (across * right) * (across * right) + down * down
+}
+
+proof fn narrowing_never_stretches(across: F64, right: F64, down: F64) {
+  require across.abs() <= 1.0, right.abs() <= 1e5, down.abs() <= 1e5
+  claim 0.0 <= narrowed_square(across, right, down) <= right * right + down * down + 1e-4
 }
 
 // No hop can throw the flea out of range, so the rule above holds wherever it goes.
@@ -145,7 +157,10 @@ pub proof fn stays_in_range(hop: Hop, from: Spot) {
   pin_squared = hop.pin.x * hop.pin.x + hop.pin.y * hop.pin.y
   prove (before - (from.x * from.x + from.y * from.y - 2.0 * cross + pin_squared)).abs() <= 1e-3
   prove 0.0 <= before <= 2.71e9
-  prove (after - factor * before).abs() <= 1e-3
+  narrowed = narrowed_square(hop.across, from.x - hop.pin.x, from.y - hop.pin.y)
+  narrowing_never_stretches(hop.across, from.x - hop.pin.x, from.y - hop.pin.y)
+  prove 0.0 <= narrowed <= 2.711e9
+  prove (after - factor * narrowed).abs() <= 1e-3
   prove after <= 2.2e9
   prove (to.x - hop.pin.x).abs() <= 47000.0
   prove (to.y - hop.pin.y).abs() <= 47000.0
