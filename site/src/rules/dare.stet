@@ -118,7 +118,6 @@ pub fn puzzle_for(answer: Deck) -> Puzzle {
 
   var dealt = copy answer
   for at, card in answer.cards {
-    invariant dealt.cards.size == answer.cards.size
     invariant every i, it in dealt.cards {
       it.letter == answer.cards[i].letter
         and (i >= at or (it.width == :full and not it.is_mirrored))

@@ -80,6 +80,7 @@ pub proof fn plain_card_only_scales_and_turns(card: Card, from: Spot) {
   claim leap.carry(from).x == leap.pin.x + (leap.real * dx - leap.imaginary * dy)
   claim leap.carry(from).y == leap.pin.y + (leap.imaginary * dx + leap.real * dy)
 
+  // Multiplying by one rounds nothing.
   prove identical(leap.across, 1.0)
   prove dx.abs() <= 1e5
   prove identical(1.0 * dx, dx)
