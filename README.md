@@ -2,10 +2,11 @@
 
 A puzzle about the chaos game. You write a few hop cards, an inky flea plays them at random 40,000
 times, and its footprints should make the picture that was asked for: a triangle, a snowflake, an
-ammonite, lace, a star, a fern or a dragon.
+ammonite, lace, a star, a fern, a dragon, Koch's coast, or Barnsley's spleenwort with its stalk.
 
-- **Write the cards.** Drag a card's pin, set how far it hops and turns, and tap the cards that may
-  not follow it. The tracing paper shows where the open card would carry the picture.
+- **Write the cards.** Drag a card's pin, set how far it hops and turns, narrow or mirror it, and
+  tap the cards that may not follow it. The tracing paper shows where the open card would carry the
+  picture.
 - **Let it hop,** or take one hop at a time, or skip to the end.
 - **Read the dust.** Strays are red and gaps are yellow. Point at a footprint to see the last four
   cards that put it there, or pick a pair of cards to see the strays that it made. With a keyboard,
@@ -31,19 +32,21 @@ In site/src, rules/ has plain functions and their claims, state/ has the vars, a
 | Rule | Proved, for every deck | Only tested |
 |-|-|-|
 | The flea chooses only among the cards allowed. | No card is ever played straight after one that forbids it. Setting a ban changes no other. | That the buttons set the right bans, and that the cards shown as drawn and barred are the right ones. |
-| Each allowed card gets its share. | It holds a ticket for each thousandth of the picture in its copy, and at least 30, which is never less than 1 in 163 of them all. Each ticket belongs to one card. | That the flea draws by those tickets, and evenly from them all. |
+| Each allowed card gets its share. | It holds a ticket for each thousandth of the picture in its copy, whose area the width multiplies, and at least 30, which is never less than 1 in 163 of them all. Each ticket belongs to one card. | That the flea draws by those tickets, and evenly from them all. |
 | A card with no successor is flagged before starting. | The letters to flag are exactly those of the cards that forbid every card, and a run is refused just when there's one. A flea that has started always has a card that it may play, and hopping never panics. | The flags, the message and the disabled buttons. |
-| Every hop shrinks distances. | Each footprint is where its card carries the one before. Two spots end up at most 0.906 times as far apart, give or take a ten-thousandth of the sheet for rounding, and a hop leaves the flea as far from the pin as its card says, up to rounding. That holds within fifty sheets of the corner, which the flea never leaves. It rests on a table of sines and cosines, which is checked as it's built. | That a hop turns just as much as its card says. |
+| Every hop shrinks distances. | Each footprint is where its card carries the one before. At any width, mirrored or not, two spots end up at most 0.906 times as far apart, give or take a ten-thousandth of the sheet for rounding. A hop leaves the flea as far from the pin as its card's width and part of the way say, up to rounding. That holds within fifty sheets of the corner, which the flea never leaves. It rests on a table of sines and cosines, which is checked as it's built. | That a hop turns just as much as its card says. |
+| A hop narrows and mirrors first. | A card lands the flea where the same card at full width and unmirrored would, had the flea first been moved straight across by the width and the mirror, up to rounding. At full width and unmirrored, a hop only scales and turns, with no extra rounding. Same hop for all and Add a card copy both settings from the card that they're given. | That the controls set them, that each notch is the width that it says, and that the seven old plates and old links keep their pictures. |
 | The counts add up to the hops made. | The count that each card looks up is the number of footprints that it made, and their sum is the number of hops. Hopping on changes no earlier footprint. | That the cards and the tally show those counts. |
 | The counts and the verdict belong to the cards on show. | Three functions can change the cards or the plate, and each leaves no run and no verdict when it does. A run that starts on a swept sheet has the cards on show. Editing, adding or removing a card leaves the other cards alone, but for bans on a card that has gone. | That they stay in step from then on, and that the canvas is wiped. |
 | Strays reveal the cards that put them there. | A footprint's trail has the last four hops made, in order and joined up, or all of them if there were fewer. Each stray is listed under its own last two cards, beside the number of times that those were played. | The ranking of pairs, that their totals leave out the warm-up, and which footprint the pointer finds. |
 | The dust is compared with the target. | A target is the dust of a run of the deck that it's given. After the first 40, a footprint is a stray just when none of that dust is close. The gaps are the target's spots with no judged footprint close. Each score is the thousandths that are right, rounded down, and a match is just when both reach 99.5%. No plate is sealed without a verdict that's a match. | That the page judges the finished run against the open plate's target, seals that plate, and shows those scores. |
-| A dare has been tried before it's sent. | A deck is called fair just when three trial runs match it, and a run that opens with each of its cards scores 99.6% on both counts. A fair deck is refused as too easy just when the cards that the friend is dealt match it in one trial run. The button copies a link only for a deck that's fair and not too easy. A link opens only a deck that wins the three trials and has as many cards as the link says. If it reads as such a deck, which is fair and has turns that the slider can set, it opens. | That the link holds the deck that was checked, that later runs match it too, and that the same link is shown to be copied by hand if the clipboard refuses. |
+| A dare has been tried before it's sent. | A deck is called fair just when three trial runs match it, and a run that opens with each of its cards scores 99.6% on both counts. A fair deck is refused as too easy just when the cards that the friend is dealt match it in one trial run. The button copies a link only for a deck that's fair and not too easy. A link opens only a deck that wins the three trials and has as many cards as the link says. If it reads as such a deck, which is fair and has turns that the slider can set, it opens. The friend's cards are dealt at full width and unmirrored. | That the link holds the deck that was checked, that later runs match it too, and that the same link is shown to be copied by hand if the clipboard refuses. |
 | Undo brings back the cards that this plate had, and never another's. | A change puts the cards from before it last among the steps, and only steps older than the last 100 are dropped. One that ends as it began leaves Undo and Redo as they were. Undo and Redo each move by one step if there is one, and lose or reorder none. Beginning, undoing or redoing a step touches no other plate's saved cards or steps. | That each change on the page begins a step on the open plate, that the page shows the cards that come back, and that steps outlast a reload and reach other tabs. |
 
-All that's drawn is only tested, and so are the pace, taps and drags, held keys, saving and the code
-in a link. Tests also check that each plate can be matched with the page's controls, and that its
-answer stops matching if one slider is a notch off or any ban is lifted.
+All that's drawn is only tested, and so are the pace, taps and drags, held keys, saving, surprises
+and the code in a link. Tests also check that each plate can be matched with the page's controls,
+and that its answer stops matching if one slider is a notch off, a mirror is turned off or any ban
+is lifted. The one exception is the Spleenwort's stalk, which may be a notch longer.
 
 The `tested claim`s in state/ say that the flags, the run, the verdict, the cards and what's saved
 agree. They aren't proved, but are checked after every event of every page test. Those tests change
@@ -69,10 +72,12 @@ Apart from the one about hopping, the proofs say nothing of a call that panics.
   distances are taken across and down, on a grid, and nothing off the sheet is close to anything.
   Any cards that do that will do.
 - Changing a card sweeps the dust away, so the counts always belong to the cards on show.
+- A card's diagram has a flag on the sheet, which flies the other way in a mirrored copy. It's drawn
+  smaller when the copy swings off the sheet, so that it stays clear of the writing.
 - The tracing paper is lifted once the flea has started. Its caption then says that it comes back
   when a card is changed, whether its switch is on or off.
-- Each surprise is drawn afresh, and has a better than one in five chance of a narrowed or mirrored
-  card. Some of those are ferns with stalks.
+- Each surprise is drawn afresh. Nearly half have a narrowed or mirrored card, and about half of
+  those are ferns with stalks.
 - A trail stops at the sheet's edge. If its footprint is off the sheet, an arrow inside the nearest
   edge points toward it, and the report says so. A flea whose run ends off the sheet isn't drawn.
 - A press on a pin is a tap, which only opens its card, until the pointer is 5 screen pixels from
@@ -89,6 +94,9 @@ Apart from the one about hopping, the proofs say nothing of a call that panics.
   asked last, after the other refusals, and isn't asked of a link.
 - A link says how many cards it has, so one that's cut short is refused. Older links don't, and one
   of those that's cut between two cards opens as a smaller puzzle.
+- A card at full width and unmirrored is saved and sent just as it was before there were widths. A
+  tab that still runs the page from before them can't read any other card, so it refuses such a
+  link, and its next change to such a plate replaces the cards and drops the steps.
 
 ## Stet's parts
 
