@@ -92,4 +92,4 @@ def check(width, height):
 
 # These windows are tall enough that nothing scrolls.
 check(1280, 680)
-check(390, 1600)
+check(390, 2000)
