@@ -1,6 +1,6 @@
 import test_tabs { css, open_tab, role, wait }
 import ../helpers {
-  cards_shown, counts_shown, hops_shown, open_leaf, pin_place, sheet, toggle_bans,
+  cards_shown, counts_shown, hops_shown, is_inside, open_leaf, pin_place, sheet, toggle_bans,
 }
 
 with test_tabs
@@ -70,6 +70,14 @@ test "the help opens and closes" {
   expect tab.has_text(role(:dialog), "by the card's Width, and Mirror swaps left and right.")
   tab.press("escape")
   expect tab.count(css("dialog")) == 0
+}
+
+test "the help opens at its top, though it's taller than the window" {
+  tab = open_tab("/")
+  tab.resize(each(1280, 390), 800)
+  tab.click("How it works")
+  wait(1s)
+  expect is_inside(tab.bounding_box(css("dialog h2")), tab.bounding_box(css("dialog")))
 }
 
 test "a pin that's dragged away and back leaves Undo and Redo as they were" {

@@ -13,7 +13,8 @@ pub view Help() {
   </button>
   if @is_open {
     <dialog.Dialog aria-label="How it works" class="help" on.close={@is_open = false}>
-      <h2>"How it works"</h2>
+      // If Close took the focus, the help would open scrolled to its end.
+      <h2 tabindex="-1" autofocus>"How it works"</h2>
       <p>
         "The flea draws a card at random, hops as it says, and leaves a footprint in that card's "
         "ink. It does so {hops_in_a_run.with_commas()} times. You can't steer it, but you can write "
