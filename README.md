@@ -8,6 +8,7 @@ ammonite, lace, a star, a fern, a dragon, Koch's coast, or Barnsley's spleenwort
   tap the cards that may not follow it. The tracing paper shows where the open card would carry the
   picture.
 - **Let it hop,** or take one hop at a time, or skip to the end.
+- **Pick its next card** yourself, with the lettered buttons under those, or the keys A to G.
 - **Read the dust.** Strays are red and gaps are yellow. Point at a footprint to see the last four
   cards that put it there, or pick a pair of cards to see the strays that it made. With a keyboard,
   Tab past the pins to a magnifying glass, and move that with the arrow keys.
@@ -66,6 +67,14 @@ Apart from the one about hopping, the proofs say nothing of a call that panics.
   which the width multiplies. There's a floor for the smallest, which counts as 3% of the picture,
   so flat cards get played. With even odds, a fern would never grow its tip.
 - Any dead end stops the flea from starting, even one that no card leads to.
+- A picked card takes the place of the one that the flea had drawn, for one hop at the pace of One
+  hop, and then the flea waits. A hop that's in the air lands first, even one that's paused there.
+  If that's the run's last hop, the run ends and the picked card isn't played. Picking changes no
+  card, and a run with picks is judged like any other.
+- **Bans and dead ends hold for picks too.** The button of a card that may not come next is disabled,
+  and its key does nothing. While a hop is in the air, it's that hop's bans that count. A flea that's
+  too fast to follow has all its buttons enabled, and if the pick turns out to be forbidden, it lands
+  and waits without playing it. With a dead end, or once the run is over, nothing can be picked.
 - The first 40 hops are counted and inked but not judged, since the flea starts off the picture.
 - A match needs 99.5% of the footprints on the target, and 99.5% of the target covered. A footprint
   is on the target within 0.3% to 0.6% of the sheet's width, and covers it within 0.6% to 0.9%. Those
@@ -80,6 +89,8 @@ Apart from the one about hopping, the proofs say nothing of a call that panics.
   those are ferns with stalks.
 - A trail stops at the sheet's edge. If its footprint is off the sheet, an arrow inside the nearest
   edge points toward it, and the report says so. A flea whose run ends off the sheet isn't drawn.
+- A trail's letters and its ring lie on top of its lines, the pins and the flea. A letter that would
+  touch the ring or another letter stands to one side of its line.
 - A press on a pin is a tap, which only opens its card, until the pointer is 5 screen pixels from
   where it went down. From then on it's a drag, even if it comes back.
 - H acts once for each press, and the other keys repeat while they're held. An arrow with Alt,
