@@ -90,6 +90,21 @@ pub fn Run.is_barred(self, letter: Letter) -> Bool {
   @footprints.last() is some(last) and not @cards[last.card].allows(letter)
 }
 
+// Puts the card with this letter in place of the one that the flea has drawn. Returns false if
+// there's no such card, or the flea's last card forbids it.
+pub fn Run.pick(edit self, letter: Letter) -> Bool {
+  claim result == ((any card in @cards { card.letter == letter }) and not @is_barred(letter))
+  claim if result { @next_card().letter == letter } else { identical(self, old self) }
+
+  // No footprint or count changes, and no random number is used up.
+  claim identical(self, Run { ..old self, next: @next })
+
+  at = @cards.find_where(card => card.letter == letter) else return false
+  if @is_barred(letter) { return false }
+  @next = at
+  true
+}
+
 // The count that's shown on the card with this letter.
 pub fn Run.count_of(self, letter: Letter) -> Int {
   claim result == @footprints.count(print => @cards[print.card].letter == letter)
@@ -146,4 +161,25 @@ pub proof fn every_hop_made_shrinks(run: Run, index: Size, other: Spot) {
     <= 0.82 * run.spot_before(index).squared_distance(other) + 0.01
 
   hop.shrinks_distances(run.cards[print.card].hop(), run.spot_before(index), other)
+}
+
+// A picked hop is a real hop. It leaves one footprint, where the picked card carries the flea, and
+// adds one to that card's count and to no other.
+pub proof fn picked_hop_is_real(before: Run, card: Card) {
+  require before.cards.has(card), not before.is_barred(card.letter)
+
+  spec after = after_playing(before, card.letter)
+  claim after.hops() == before.hops() + 1
+  claim identical(after.footprints[..before.hops()], before.footprints)
+  claim after.cards[after.footprints[before.hops()].card] == card
+  claim identical(after.spot(), card.hop().carry(before.spot()))
+  claim every letter: Letter {
+    after.count_of(letter) == before.count_of(letter) + if letter == card.letter { 1 } else { 0 }
+  }
+}
+
+fn after_playing(before: Run, letter: Letter) -> Run {
+  var run = before
+  if run.pick(letter) { run.hop_until(run.hops() + 1) }
+  run
 }

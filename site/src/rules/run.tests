@@ -75,3 +75,25 @@ test "a run comes out the same however its hops are split among frames" (frames:
   for hops in frames { run.hop_until(run.hops() + hops) }
   expect run.footprints == run_of(deck, frames.sum(hops => Int(hops))).footprints
 }
+
+test "a pick goes by the card's letter, and is refused if that card is gone or forbidden" {
+  var deck = deck_with([[:c], [], [], []])
+  deck.remove(:b)
+  var run = run_of(deck, 0)
+  var played = List<Letter>()
+  for letter in [Letter.d, :b, :c, :a, :c, :g, :a, :d, :c] {
+    if not run.pick(letter) { continue }
+    run.hop()
+    played.push(letter)
+  }
+
+  expect played == [:d, :c, :a, :a, :d, :c]
+  expect run.footprints.map(print => print.card) == [2, 1, 0, 0, 2, 1] and run.counts == [2, 2, 2]
+}
+
+test "the flea keeps to a picked card's bans when it goes on by itself" (seed: u16) {
+  var run = run_of(deck_with([[], [:a, :b], []]), 0, seed: seed)
+  expect run.pick(:b)
+  run.hop_until(2)
+  expect run.footprints.map(print => print.card) == [1, 2]
+}
