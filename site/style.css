@@ -25,7 +25,7 @@ body { background: none; }
 
 .page {
   /* The sheet is as large as it can be with the masthead and the controls still in view. */
-  --sheet: clamp(26rem, min(100dvh - 12.5rem, 100vw - 43rem), 60rem);
+  --sheet: clamp(26rem, min(100dvh - 14rem, 100vw - 43rem), 60rem);
   min-height: 100dvh;
   padding: 0.75rem 1.25rem 1rem;
   color: var(--desk-text);

@@ -72,7 +72,8 @@ test "at 1280 by 800, the shelf, the sheet, the hop buttons and the card's contr
   tab.type("Turn", "-135")
   window = BoundingBox { x: 0.0, y: 0.0, width: 1280.0, height: 800.0 }
   for part in [
-    "h1", ".stamp", ".sheet", ".controls", ".face", ".editor", ".revisions", ".tracing",
+    "h1", ".stamp", ".sheet", ".controls", ".picks", ".tally", ".face", ".editor", ".revisions",
+    ".tracing",
   ] {
     expect tab.bounding_boxes(css(part)).all(box => is_inside(box, window))
   }
@@ -81,7 +82,9 @@ test "at 1280 by 800, the shelf, the sheet, the hop buttons and the card's contr
 test "at 390 wide, every plate and the card's controls fit, and nothing scrolls sideways" {
   tab = open_crowded(390, 800)
   expect not tab.overflows_horizontally(css("html"))
-  for box in tab.bounding_boxes(css(".stamp, .name, .face, .editor :is(input, button)")) {
+  for box in tab.bounding_boxes(
+    css(".stamp, .name, .picks > *, .face, .editor :is(input, button)")
+  ) {
     expect 0.0 <= box.x and box.x + box.width <= 390.0
   }
 

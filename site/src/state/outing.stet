@@ -1,4 +1,5 @@
 // The run that's on the sheet, and the controls that move it along.
+import ../rules/deck { Letter }
 import ../rules/pace
 import ../rules/run { Run }
 import ../rules/verdict { hops_in_a_run }
@@ -15,6 +16,9 @@ pub var motion = Motion.still
 // How far the flea is through its next hop, from 0 to 1.
 pub var airborne = 0.0
 
+// Whether the flea's next card is one that the player picked.
+var is_picked = false
+
 // This tells one run from the next, so that the sheet knows to start clean.
 pub var serial = 0
 
@@ -23,6 +27,9 @@ pub live is_finished = @hops == hops_in_a_run
 
 // Whether the flea is going slowly enough that it's worth showing each choice.
 pub live is_followed = @motion != :running or pace.is_slow_enough_to_follow(@hops)
+
+// Whether a hop has begun and not landed, even if it's paused.
+live is_mid_hop = @motion != :still or @airborne > 0.0 or @is_picked
 
 // The dust, and so the counts, always belong to the cards on show.
 tested claim if @run is some(run) { run.cards == desk.deck.cards }
@@ -39,6 +46,29 @@ pub fn step() {
   if begin() { @motion = :stepping }
 }
 
+// A hop that has begun lands first, so it's that card's bans that a pick has to keep to. A fast
+// flea's bans change with every frame, and are left until the press.
+pub fn can_pick(letter: Letter) -> Bool {
+  if @is_finished or not desk.dead_ends.is_empty() or desk.deck.card(letter) is none {
+    return false
+  }
+
+  if @run is some(run) and @is_followed {
+    return if @is_mid_hop { run.next_card().allows(letter) } else { not run.is_barred(letter) }
+  }
+
+  true
+}
+
+// Makes one hop with this card. If a fast flea lands on a card that forbids it, it just waits.
+pub fn pick(letter: Letter) {
+  if not can_pick(letter) { return }
+  if @is_mid_hop { land(@hops + 1) }
+  if @is_finished or not begin() { return }
+  if edit @run is some(run) { @is_picked = run.pick(letter) }
+  @motion = if @is_picked { :stepping } else { :still }
+}
+
 pub fn skip_to_end() {
   if not @is_finished and begin() { land(hops_in_a_run) }
 }
@@ -49,6 +79,7 @@ pub fn clear() {
   @run = none
   @motion = :still
   @airborne = 0.0
+  @is_picked = false
   @serial += 1
   inquest.close()
 }
@@ -67,6 +98,7 @@ fn begin() -> Bool {
 
 // Brings the flea down, with this many hops made in all.
 fn land(total: Size) {
+  if total > @hops { @is_picked = false }
   if edit @run is some(run) { run.hop_until(min(total, hops_in_a_run)) }
   @airborne = 0.0
   if @is_finished {

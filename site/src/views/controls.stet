@@ -31,6 +31,7 @@ pub view Controls() {
       <Icon name={icons.fast_forward}/>"Skip to the end"
     </button>
   </div>
+  <Picks/>
   if @is_stuck {
     <p class="stuck" role="alert">
       "No card may follow {listed(desk.dead_ends, "or")}, so the flea would be stuck. Lift a ban."
@@ -38,6 +39,22 @@ pub view Controls() {
   } else {
     <Tally/>
   }
+}
+
+view Picks() {
+  <div class="picks" role="group" aria-labelledby="picks-heading">
+    <span id="picks-heading">"Or pick its card:"</span>
+    for card in desk.deck.cards {
+      <button
+        aria-label="Play {card.letter.label}"
+        style.--ink={card.letter.ink}
+        disabled={not outing.can_pick(card.letter)}
+        on.click={outing.pick(card.letter)}
+      >
+        {card.letter.label}
+      </button>
+    }
+  </div>
 }
 
 view Tally() {
