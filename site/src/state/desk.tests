@@ -124,10 +124,29 @@ fn hop_once(tab: BrowserTab, edit model: Model) {
   panic("no card's count went up")
 }
 
+// A key plays its card, unless that's missing or forbidden, or the flea would be stuck.
+fn Model.may_pick(self, name: Text) -> Bool {
+  @stuck_cards().is_empty()
+    and @cards.any(card => card.name == name)
+    and not @cards.any(card => @played.last() == card.name and card.bans.has(name))
+}
+
+// Presses a few cards' keys, too quickly for any hop to land between them.
+fn pick_some(tab: BrowserTab, edit model: Model, edit rng: Rng) {
+  for _ in 0..3 {
+    name = names[rng.below(min(model.cards.size + 1, names.size))]
+    tab.press(name.lower_ascii())
+    if model.may_pick(name) { model.played.push(name) }
+  }
+
+  wait(1s)
+}
+
 fn expect_agreement(tab: BrowserTab, model: Model) {
   expect cards_shown(tab) == model.cards.map(card => card.in_words())
   expect tab.texts(css(".dead-end b")) == model.stuck_cards()
   expect tab.is_disabled("One hop") == not model.stuck_cards().is_empty()
+  expect tab.texts(css(".picks button:enabled")) == names.filter(name => model.may_pick(name))
   expect tab.is_disabled("Undo") == model.past.is_empty()
   expect tab.is_disabled("Redo") == model.future.is_empty()
   if model.played.is_empty() {
@@ -140,7 +159,7 @@ fn expect_agreement(tab: BrowserTab, model: Model) {
 }
 
 fn take_a_step(tab: BrowserTab, edit model: Model, edit rng: Rng) {
-  match rng.below(10) {
+  match rng.below(12) {
     0 => {
       tab.press("ctrl+z")
       model.undo()
@@ -150,13 +169,14 @@ fn take_a_step(tab: BrowserTab, edit model: Model, edit rng: Rng) {
       model.redo()
     }
     2..=5 => edit_a_card(tab, edit model, edit rng)
+    6 | 7 => pick_some(tab, edit model, edit rng)
     else => for _ in 0..2 { hop_once(tab, edit model) }
   }
 }
 
 fn first_model() -> Model { Model { cards: names[..3].map(name => PlainCard { name }) } }
 
-test "the cards, flags, counts and undo agree with a plain model" {
+test "the cards, flags, counts, picks and undo agree with a plain model" {
   set_time_limit(2m)
   var rng = random.new(each(1..=4))
   var model = first_model()

@@ -94,7 +94,9 @@ test "a run that opens with picks goes on at random, is judged, and has them in 
   expect tab.texts(css(".subject")) == ["Footprint 3, a warm-up, came by"]
   expect tab.texts(css(".trail li")) == ["A", "B", "C"]
 
-  expect offered(tab) == []
+  tab.press("a")
+  wait(1s)
+  expect offered(tab) == [] and counts_shown(tab) == counts and tab.is_visible("A match!")
   tab.click("Hop again")
   expect offered(tab) == ["A", "B", "C"]
 }
@@ -144,7 +146,9 @@ test "the row follows the deck, and a change to a card sweeps picked hops away" 
   open_leaf(tab, "Sketchbook")
   open_card(tab, "B")
   tab.click("Remove")
-  expect offered(tab) == ["A", "C", "D"]
+  tab.press("b")
+  wait(1s)
+  expect offered(tab) == ["A", "C", "D"] and counts_shown(tab) == []
   [(x, y)] = play(tab, ["D"]) else panic("it hopped once")
   expect tally(tab) == "0 + 0 + 1 = 1 hop" and inks_near(tab, "#dust", x, y) != []
 
@@ -193,4 +197,81 @@ test "a fast flea offers every card, and stops without playing one that turns ou
   wait(2s)
   expect hops_shown(tab) == before.sum() + 1 and tally_shown(tab)[1] == before[1]
   expect tab.is_visible("Carry on") and offered(tab) == ["A", "C"]
+}
+
+test "keys that come before a hop has landed each make their own, and other keys make none" {
+  tab = open_tab("/")
+  var places = List<(F64, F64)>()
+  for key in ["c", "c", "a"] {
+    tab.press(key)
+    places.push(flea_place(tab))
+  }
+
+  wait(1s)
+  expect places + [flea_place(tab)]
+    == [(440.0, 620.0), (620.0, 460.0), (710.0, 380.0), (390.0, 630.0)]
+  for key in ["d", "ctrl+a", "alt+a", "meta+a"] { tab.press(key) }
+  wait(1s)
+  expect tally(tab) == "1 + 0 + 2 = 3 hops"
+}
+
+test "a card's key repeats while it's held, unless the card forbids itself" {
+  tab = open_tab("/")
+  toggle_bans(tab, "B", ["B"])
+  for key in ["a", "b"] {
+    tab.key_down(key)
+    for _ in 0..3 { tab.key_repeat(key) }
+    tab.key_up(key)
+  }
+
+  wait(1s)
+  expect tally(tab) == "4 + 1 + 0 = 5 hops"
+}
+
+test "a slow flea runs on past the key of a card that's missing or forbidden" {
+  tab = open_tab("/")
+  for card in ["A", "B", "C"] { toggle_bans(tab, card, ["B"]) }
+  tab.click("Let it hop")
+  wait(2s)
+  before = tally(tab)
+  for key in ["b", "d"] { tab.press(key) }
+  expect tally(tab) == before and tab.is_visible("Pause")
+}
+
+test "wherever the focus is, a card's key plays it and opens nothing" {
+  tab = open_tab("/")
+
+  // This takes the test to Chromium, where a button that's disabled loses the focus.
+  expect not tab.overflows_horizontally(css("html"))
+  toggle_bans(tab, "A", ["A"])
+  tab.press_in("Play A", "enter")
+  wait(1s)
+  tab.press("c")
+  for holder in [css(".cards [aria-selected=true]"), css(".shelf [aria-selected=true]"), "Turn"] {
+    tab.press_in(holder, "c")
+  }
+
+  wait(1s)
+  expect tally(tab) == "1 + 0 + 4 = 5 hops"
+  expect tab.is_visible("Card A") and tab.is_visible("The Triangle")
+}
+
+test "a key that's held to the end stops at 40,000 hops, and the run is judged" {
+  set_time_limit(2m)
+  lets_last_land = each(false, true)
+  tab = open_tab("/")
+  tab.click("Let it hop")
+  wait(10s)
+  while hops_shown(tab) < 39_700 { wait(16ms) }
+  tab.key_down("a")
+  while hops_shown(tab) < 39_999 { tab.key_repeat("a") }
+
+  // The last hop is A's, and is in the air.
+  var counts = tally_shown(tab)
+  counts[0] += 1
+  if lets_last_land { wait(1s) }
+  for key in ["b", "c"] { tab.press(key) }
+  wait(1s)
+  expect tally_shown(tab) == counts and counts.sum() == 40_000
+  expect tab.is_visible("Not yet") and offered(tab) == []
 }

@@ -58,7 +58,7 @@ test "the keys run the flea, but not past a dead end" {
   expect hops_shown(tab) == 40_000
 
   toggle_bans(tab, "A", ["A", "B", "C"])
-  for key in ["h", "o", "s"] { tab.press(key) }
+  for key in ["h", "o", "s", "a", "b"] { tab.press(key) }
   wait(2s)
   expect counts_shown(tab) == [] and tab.is_disabled("Let it hop")
 }
@@ -68,6 +68,8 @@ test "the help opens and closes" {
   tab.click("How it works")
   expect tab.has_text(role(:dialog), "Its first 40 hops are a warm-up.")
   expect tab.has_text(role(:dialog), "by the card's Width, and Mirror swaps left and right.")
+  expect tab.has_text(role(:dialog), "the flea makes one hop with your card, and waits.")
+  expect tab.has_text(role(:dialog), "Play C") and not tab.has_text(role(:dialog), "Play D")
   tab.press("escape")
   expect tab.count(css("dialog")) == 0
 }

@@ -17,8 +17,15 @@ pub view Help() {
       <h2 tabindex="-1" autofocus>"How it works"</h2>
       <p>
         "The flea draws a card at random, hops as it says, and leaves a footprint in that card's "
-        "ink. It does so {hops_in_a_run.with_commas()} times. You can't steer it, but you can write "
-        "its cards."
+        "ink. It does so {hops_in_a_run.with_commas()} times. You write its cards, and you can pick "
+        "its next one too."
+      </p>
+      <h3>"Picking a card"</h3>
+      <p>
+        "To see what a card does, press its letter under the hop buttons, or its key, from A to G. "
+        "Any hop that's in the air lands first. Then the flea makes one hop with your card, and "
+        "waits. That hop counts like any other, so you can't pick a card that the one before it "
+        "forbids. Carry on, One hop and Skip to the end go on from there, at random."
       </p>
       <h3>"Why chance draws a picture"</h3>
       <p>
