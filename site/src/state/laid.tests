@@ -62,7 +62,7 @@ fn is_swept(tab: BrowserTab) -> Bool {
   counts_shown(tab) == []
     and tab.is_visible("Let it hop")
     and tab.texts(css(".tally")) == ["The flea is waiting, with ink on its feet."]
-    and tab.count(css(".verdict, .scores, .suspect, .route")) == 0
+    and tab.count(css(".verdict, .scores, .suspect, .route, .route-lines")) == 0
 }
 
 test "every way of changing the cards stops the flea, sweeps up and is saved" {

@@ -1,4 +1,4 @@
-.route { overflow: hidden; pointer-events: none; stroke-linecap: round; }
+.route, .route-lines { overflow: hidden; pointer-events: none; stroke-linecap: round; }
 .casing { fill: none; stroke: var(--paper); stroke-width: 13; }
 .leg { fill: none; stroke: currentColor; stroke-width: 5; }
 .stop { fill: currentColor; stroke: var(--paper); stroke-width: 2; }

@@ -1,21 +1,33 @@
-// The last few hops before a footprint, drawn on the sheet.
+// The last few hops before a footprint, drawn on the sheet. The lines go under the pins and the
+// flea, and the marks go over everything.
+import ../rules/deck { Letter }
 import ../rules/pace
 import ../rules/spot { Spot, sheet_size }
 import ../rules/trail { Step }
 import ../state/inquest
 import ../state/outing
 
-pub view Route() {
+// The sheet lets pins overhang its edge, so each of these has a frame of its own that cuts it off.
+pub view RouteLines() {
+  if outing.run is some(run) and inquest.inspected is some(index) {
+    <svg class="route-lines" width={sheet_size} height={sheet_size} aria-hidden="true">
+      for i, step in trail.trail(run, index) key i { <Leg step={step}/> }
+    </svg>
+  }
+}
+
+pub view RouteMarks() {
   if outing.run is some(run) and inquest.inspected is some(index) {
     steps = trail.trail(run, index)
     end = run.footprints[index].spot
 
-    // The sheet lets pins overhang its edge, so the trail has a frame of its own that cuts it off.
     <svg class="route" width={sheet_size} height={sheet_size} aria-hidden="true">
-      for i, step in steps key i { <Leg step={step}/> }
       <circle class="casing" cx={end.x} cy={end.y} r="19"/>
       <circle class="end" cx={end.x} cy={end.y} r="19"/>
       if not end.is_on_sheet() { <Arrow toward={end}/> }
+      for i, step in steps key i {
+        <Label letter={step.card.letter} spot={pace.in_flight(step.card, step.from, 0.45)}/>
+      }
     </svg>
   }
 }
@@ -43,13 +55,17 @@ view Leg(step: Step) {
       "{spot.x.to_fixed(1)},{spot.y.to_fixed(1)}"
     })
     .join(" ")
-  live middle = pace.in_flight(step.card, step.from, 0.45)
 
   <g style.color={step.card.letter.ink}>
     <polyline class="casing" points={@points}/>
     <polyline class="leg" points={@points}/>
     <circle class="stop" cx={step.from.x} cy={step.from.y} r="8"/>
-    <circle class="label" cx={@middle.x} cy={@middle.y} r="16"/>
-    <text x={@middle.x} y={@middle.y + 7.0}>{step.card.letter.label}</text>
+  </g>
+}
+
+view Label(letter: Letter, spot: Spot) {
+  <g style.color={letter.ink}>
+    <circle class="label" cx={spot.x} cy={spot.y} r="16"/>
+    <text x={spot.x} y={spot.y + 7.0}>{letter.label}</text>
   </g>
 }

@@ -104,3 +104,27 @@ test "wherever a run ends, the flea isn't left sitting beyond the sheet" {
 
   expect 0 < times_seen < 8
 }
+
+// An <svg> is painted in order, so what comes last is on top.
+fn expect_marks_on_top(tab: BrowserTab) {
+  expect tab.count(css(".route-lines .leg")) == 4 and tab.count(css(".route :is(.leg, .stop)")) == 0
+  expect tab.count(css(".route-lines ~ .flea ~ .route:last-child :is(text, .end)")) == 5
+  expect tab.texts(css(".route text")) == tab.texts(css(".trail li"))
+}
+
+test "on the Coast, where a trail's hops lie along one line, its letters and its ring are on top" {
+  set_time_limit(2m)
+  tab = open_tab("/")
+  open_leaf(tab, "Coast")
+  tab.click("Skip to the end")
+  for _ in 0..10 {
+    tab.click("Next stray")
+    expect_marks_on_top(tab)
+  }
+
+  [x, y] = transform_of(tab, ".flea") else panic("the flea has a place")
+  tab.point_at(sheet(), x, y)
+  (across, down) = footprint_shown(tab)
+  expect (across - x).hypot(down - y) <= 6.0
+  expect_marks_on_top(tab)
+}

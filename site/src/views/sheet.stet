@@ -9,7 +9,7 @@ import ./flea { Flea }
 import ./lens { Lens }
 import ./paint { Engraving }
 import ./pins { Pins }
-import ./route { Route }
+import ./route { RouteLines, RouteMarks }
 import ./tracing { Tracing }
 
 // The event gives pixels on the screen, and the sheet may be drawn at any size.
@@ -59,10 +59,11 @@ pub view Sheet() {
       on.pointerup={grip.let_go(event.id)}
       on.pointercancel={grip.let_go(event.id)}
     >
-      <Route/>
+      <RouteLines/>
       <Pins/>
       if outing.is_finished { <Lens/> }
       <Flea/>
+      <RouteMarks/>
     </svg>
   </div>
 }
