@@ -90,7 +90,7 @@ Apart from the one about hopping, the proofs say nothing of a call that panics.
 - A trail stops at the sheet's edge. If its footprint is off the sheet, an arrow inside the nearest
   edge points toward it, and the report says so. A flea whose run ends off the sheet isn't drawn.
 - A trail's letters and its ring lie on top of its lines, the pins and the flea. A letter that would
-  touch the ring or another letter stands to one side of its line.
+  touch the ring or another letter moves to a clear spot close by.
 - A press on a pin is a tap, which only opens its card, until the pointer is 5 screen pixels from
   where it went down. From then on it's a drag, even if it comes back.
 - H acts once for each press, and the other keys repeat while they're held. An arrow with Alt,

@@ -1,6 +1,7 @@
 // The last few hops before a footprint, drawn on the sheet. The lines go under the pins and the
 // flea, and the marks go over everything.
 import ../rules/deck { Letter }
+import ../rules/lettering
 import ../rules/pace
 import ../rules/spot { Spot, sheet_size }
 import ../rules/trail { Step }
@@ -25,8 +26,8 @@ pub view RouteMarks() {
       <circle class="casing" cx={end.x} cy={end.y} r="19"/>
       <circle class="end" cx={end.x} cy={end.y} r="19"/>
       if not end.is_on_sheet() { <Arrow toward={end}/> }
-      for i, step in steps key i {
-        <Label letter={step.card.letter} spot={pace.in_flight(step.card, step.from, 0.45)}/>
+      for i, spot in lettering.letter_spots(steps, end) key i {
+        <Label letter={steps[i].card.letter} spot={spot}/>
       }
     </svg>
   }

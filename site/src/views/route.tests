@@ -110,6 +110,16 @@ fn expect_marks_on_top(tab: BrowserTab) {
   expect tab.count(css(".route-lines .leg")) == 4 and tab.count(css(".route :is(.leg, .stop)")) == 0
   expect tab.count(css(".route-lines ~ .flea ~ .route:last-child :is(text, .end)")) == 5
   expect tab.texts(css(".route text")) == tab.texts(css(".trail li"))
+
+  // No mark covers another. They're all round, so this goes by their middles and their widths.
+  marks = tab.bounding_boxes(css(".route :is(.end, .label)"))
+  for at, mark in marks {
+    for other in marks[..at] {
+      right = mark.x + mark.width / 2.0 - other.x - other.width / 2.0
+      down = mark.y + mark.height / 2.0 - other.y - other.height / 2.0
+      expect right.hypot(down) >= (mark.width + other.width) / 2.0
+    }
+  }
 }
 
 test "on the Coast, where a trail's hops lie along one line, its letters and its ring are on top" {
