@@ -275,3 +275,14 @@ test "a key that's held to the end stops at 40,000 hops, and the run is judged" 
   expect tally_shown(tab) == counts and counts.sum() == 40_000
   expect tab.is_visible("Not yet") and offered(tab) == []
 }
+
+test "on a dare with seven cards, each key plays its own card" {
+  tab = open_tab("/?dare=0008000046037000b401080003a2037000b402080001f4008700b4")
+  for _ in 0..4 { tab.click("Add a card") }
+  for at, key in ["a", "b", "c", "d", "e", "f", "g"] {
+    for _ in 0..=at { tab.press(key) }
+  }
+
+  wait(1s)
+  expect tab.is_visible("The Dare") and tally(tab) == "1 + 2 + 3 + 4 + 5 + 6 + 7 = 28 hops"
+}
