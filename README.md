@@ -32,14 +32,15 @@ In site/src, rules/ has plain functions and their claims, state/ has the vars, a
 
 | Rule | Proved, for every deck | Only tested |
 |-|-|-|
-| The flea chooses only among the cards allowed. | No card is ever played straight after one that forbids it. Setting a ban changes no other. | That the buttons set the right bans, and that the cards shown as drawn and barred are the right ones. |
+| The flea chooses only among the cards allowed. | No card is ever played straight after one that forbids it, whether it's drawn or picked. Setting a ban changes no other. | That the buttons set the right bans, and that the cards shown as drawn and barred are the right ones. |
+| A picked hop is a real hop. | A run refuses a pick just when it has no such card or its last card forbids it. A pick changes only the card that comes next. Its hop leaves one footprint, where that card carries the flea, and adds one to that card's count and to no other. What's proved here of counts, trails and verdicts holds for runs with picks too. | That the buttons and keys pick their own cards, which of them are disabled, that a hop in the air lands first, and that the flea then waits. That picking edits nothing, and that a run with no picks goes as it did before there were any. |
 | Each allowed card gets its share. | It holds a ticket for each thousandth of the picture in its copy, whose area the width multiplies, and at least 30, which is never less than 1 in 163 of them all. Each ticket belongs to one card. | That the flea draws by those tickets, and evenly from them all. |
 | A card with no successor is flagged before starting. | The letters to flag are exactly those of the cards that forbid every card, and a run is refused just when there's one. A flea that has started always has a card that it may play, and hopping never panics. | The flags, the message and the disabled buttons. |
 | Every hop shrinks distances. | Each footprint is where its card carries the one before. At any width, mirrored or not, two spots end up at most 0.906 times as far apart, give or take a ten-thousandth of the sheet for rounding. A hop leaves the flea as far from the pin as its card's width and part of the way say, up to rounding. That holds within fifty sheets of the corner, which the flea never leaves. It rests on a table of sines and cosines, which is checked as it's built. | That a hop turns just as much as its card says. |
 | A hop narrows and mirrors first. | A card lands the flea where the same card at full width and unmirrored would, had the flea first been moved straight across by the width and the mirror, up to rounding. At full width and unmirrored, a hop only scales and turns, with no extra rounding. Same hop for all and Add a card copy both settings from the card that they're given. | That the controls set them, that each notch is the width that it says, and that the seven old plates and old links keep their pictures. |
 | The counts add up to the hops made. | The count that each card looks up is the number of footprints that it made, and their sum is the number of hops. Hopping on changes no earlier footprint. | That the cards and the tally show those counts. |
 | The counts and the verdict belong to the cards on show. | Three functions can change the cards or the plate, and each leaves no run and no verdict when it does. A run that starts on a swept sheet has the cards on show. Editing, adding or removing a card leaves the other cards alone, but for bans on a card that has gone. | That they stay in step from then on, and that the canvas is wiped. |
-| Strays reveal the cards that put them there. | A footprint's trail has the last four hops made, in order and joined up, or all of them if there were fewer. Each stray is listed under its own last two cards, beside the number of times that those were played. | The ranking of pairs, that their totals leave out the warm-up, and which footprint the pointer finds. |
+| Strays reveal the cards that put them there. | A footprint's trail has the last four hops made, in order and joined up, or all of them if there were fewer. Each stray is listed under its own last two cards, beside the number of times that those were played. The spots chosen for a trail's letters are at least 39 units from each other and from the footprint. | The ranking of pairs, that their totals leave out the warm-up, and which footprint the pointer finds. That each letter is near its hop, and that the letters and the ring are drawn on top and don't touch. |
 | The dust is compared with the target. | A target is the dust of a run of the deck that it's given. After the first 40, a footprint is a stray just when none of that dust is close. The gaps are the target's spots with no judged footprint close. Each score is the thousandths that are right, rounded down, and a match is just when both reach 99.5%. No plate is sealed without a verdict that's a match. | That the page judges the finished run against the open plate's target, seals that plate, and shows those scores. |
 | A dare has been tried before it's sent. | A deck is called fair just when three trial runs match it, and a run that opens with each of its cards scores 99.6% on both counts. A fair deck is refused as too easy just when the cards that the friend is dealt match it in one trial run. The button copies a link only for a deck that's fair and not too easy. A link opens only a deck that wins the three trials and has as many cards as the link says. If it reads as such a deck, which is fair and has turns that the slider can set, it opens. The friend's cards are dealt at full width and unmirrored. | That the link holds the deck that was checked, that later runs match it too, and that the same link is shown to be copied by hand if the clipboard refuses. |
 | Undo brings back the cards that this plate had, and never another's. | A change puts the cards from before it last among the steps, and only steps older than the last 100 are dropped. One that ends as it began leaves Undo and Redo as they were. Undo and Redo each move by one step if there is one, and lose or reorder none. Beginning, undoing or redoing a step touches no other plate's saved cards or steps. | That each change on the page begins a step on the open plate, that the page shows the cards that come back, and that steps outlast a reload and reach other tabs. |
@@ -118,4 +119,4 @@ The page uses the starter's look, icons, tabs, dialog, toasts and shortcuts. It 
   nothing new when they're enlarged.
 - extra/data_table, since the four pairs that stray most are a list of buttons, with nothing to
   sort or filter.
-- Tooltips, since every button has its name written on it.
+- Tooltips, since every button has its name or its card's letter written on it.
