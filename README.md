@@ -30,31 +30,38 @@ In site/src, rules/ has plain functions and their claims, state/ has the vars, a
 
 ## The rules, and how they're kept
 
-| Rule | Proved, for every deck | Only tested |
+The proofs are about the rules behind the page, for any cards. That the buttons and keys use those
+rules, and that the page shows their answers, is only tested. So are the pace, taps and drags,
+saving and surprises. Distances are in units, and the sheet is 1,000 units wide.
+
+| Rule | What's proved | What else is only tested |
 |-|-|-|
-| The flea chooses only among the cards allowed. | No card is ever played straight after one that forbids it, whether it's drawn or picked. Setting a ban changes no other. | That the buttons set the right bans, and that the cards shown as drawn and barred are the right ones. |
-| A picked hop is a real hop. | A run refuses a pick just when it has no such card or its last card forbids it. A pick changes only the card that comes next. Its hop leaves one footprint, where that card carries the flea, and adds one to that card's count and to no other. What's proved here of counts, trails and verdicts holds for runs with picks too. | That the buttons and keys pick their own cards, which of them are disabled, that a hop in the air lands first, and that the flea then waits. That picking edits nothing, and that a run with no picks goes as it did before there were any. |
-| Each allowed card gets its share. | It holds a ticket for each thousandth of the picture in its copy, whose area the width multiplies, and at least 30, which is never less than 1 in 163 of them all. Each ticket belongs to one card. | That the flea draws by those tickets, and evenly from them all. |
-| A card with no successor is flagged before starting. | The letters to flag are exactly those of the cards that forbid every card, and a run is refused just when there's one. A flea that has started always has a card that it may play, and hopping never panics. | The flags, the message and the disabled buttons. |
-| Every hop shrinks distances. | Each footprint is where its card carries the one before. At any width, mirrored or not, two spots end up at most 0.906 times as far apart, give or take a ten-thousandth of the sheet for rounding. A hop leaves the flea as far from the pin as its card's width and part of the way say, up to rounding. That holds within fifty sheets of the corner, which the flea never leaves. It rests on a table of sines and cosines, which is checked as it's built. | That a hop turns just as much as its card says. |
-| A hop narrows and mirrors first. | A card lands the flea where the same card at full width and unmirrored would, had the flea first been moved straight across by the width and the mirror, up to rounding. At full width and unmirrored, a hop only scales and turns, with no extra rounding. Same hop for all and Add a card copy both settings from the card that they're given. | That the controls set them, that each notch is the width that it says, and that the seven old plates and old links keep their pictures. |
-| The counts add up to the hops made. | The count that each card looks up is the number of footprints that it made, and their sum is the number of hops. Hopping on changes no earlier footprint. | That the cards and the tally show those counts. |
-| The counts and the verdict belong to the cards on show. | Three functions can change the cards or the plate, and each leaves no run and no verdict when it does. A run that starts on a swept sheet has the cards on show. Editing, adding or removing a card leaves the other cards alone, but for bans on a card that has gone. | That they stay in step from then on, and that the canvas is wiped. |
-| Strays reveal the cards that put them there. | A footprint's trail has the last four hops made, in order and joined up, or all of them if there were fewer. Each stray is listed under its own last two cards, beside the number of times that those were played. The spots chosen for a trail's letters are at least 39 units from each other and from the footprint. | The ranking of pairs, that their totals leave out the warm-up, and which footprint the pointer finds. That each letter is near its hop, and that the letters and the ring are drawn on top and don't touch. |
-| The dust is compared with the target. | A target is the dust of a run of the deck that it's given. After the first 40, a footprint is a stray just when none of that dust is close. The gaps are the target's spots with no judged footprint close. Each score is the thousandths that are right, rounded down, and a match is just when both reach 99.5%. No plate is sealed without a verdict that's a match. | That the page judges the finished run against the open plate's target, seals that plate, and shows those scores. |
-| A dare has been tried before it's sent. | A deck is called fair just when three trial runs match it, and a run that opens with each of its cards scores 99.6% on both counts. A fair deck is refused as too easy just when the cards that the friend is dealt match it in one trial run. The button copies a link only for a deck that's fair and not too easy. A link opens only a deck that wins the three trials and has as many cards as the link says. If it reads as such a deck, which is fair and has turns that the slider can set, it opens. The friend's cards are dealt at full width and unmirrored. | That the link holds the deck that was checked, that later runs match it too, and that the same link is shown to be copied by hand if the clipboard refuses. |
-| Undo brings back the cards that this plate had, and never another's. | A change puts the cards from before it last among the steps, and only steps older than the last 100 are dropped. One that ends as it began leaves Undo and Redo as they were. Undo and Redo each move by one step if there is one, and lose or reorder none. Beginning, undoing or redoing a step touches no other plate's saved cards or steps. | That each change on the page begins a step on the open plate, that the page shows the cards that come back, and that steps outlast a reload and reach other tabs. |
+| The flea chooses only among the cards allowed. | No card is ever played straight after one that forbids it, whether it's drawn or picked. Setting a ban changes no other. | |
+| A picked hop is a real hop. | A run refuses a pick just when it has no such card, or the card before forbids it. The hop leaves one footprint, where that card carries the flea, and adds one to that card's count alone. The other rules hold for runs with picks too. | When a pick is offered, that a hop in the air lands first, and that the flea then waits. That picking edits nothing, and that a run with no picks goes as it always did. |
+| Each allowed card gets its share. | The draw is a raffle. A card holds a ticket for each thousandth of the picture's area in its copy, and at least 30. So an allowed card always holds at least 1 ticket in 163. | That the flea draws by those tickets, and that each is as likely as any other. |
+| A card with no successor is flagged before starting. | The cards to flag are exactly those that forbid every card, and a run is refused just when there's one. A flea that has started never gets stuck, and hopping never panics. | |
+| Every hop shrinks distances. | Each footprint is where its card carries the one before. The same hop from two spots leaves them at most 0.906 times as far apart, plus a tenth of a unit for rounding. The flea ends as far from the pin as the card's width and part of the way say, up to rounding. | That a hop turns as much as its card says, and that each slider's notch is the amount that its label says. |
+| A hop narrows and mirrors first. | A hop lands as if the flea had first been moved across by the width and the mirror, and had then made a plain hop, up to rounding. A plain hop, at full width and unmirrored, only scales and turns. Same hop for all and Add a card copy both settings. | That the first seven plates and old links keep their pictures. |
+| The counts add up to the hops made. | Each card's count is the number of footprints that it made, and the counts add up to the number of hops. Hopping on changes no earlier footprint. | |
+| The counts and the verdict belong to the cards on show. | Each of today's ways to change the cards or the plate clears the run and the verdict. The next run starts with the cards on show. Editing, adding or removing one card leaves the others alone, except that bans on a removed card go too. | That the cards, the run and the verdict go on agreeing after that, as they must after Hop again. |
+| Strays reveal the cards that put them there. | A footprint's trail is the last four hops that led to it, in order and joined up, or all of them if there were fewer. Each stray is blamed on its own last two cards, and the times that this pair was played are counted right. A trail's letters are placed at least 39 units from each other and from the footprint. | Which four pairs the report shows, that their totals leave out the warm-up, and which footprint the pointer finds. That each letter is near its hop, and that 39 units keeps letters and ring from touching. |
+| The dust is compared with the target. | A target is the dust of a longer run of the cards that it's made from. After the first 40, a footprint is a stray just when none of that dust is close. A gap is a spot of the pictured target with no judged footprint close. Scores are rounded down, and it's a match just when both reach 99.5%. Sealing a plate takes a verdict that's a match. | That the finished run is judged against the open plate's target, and that this plate, and no other, gets the seal. |
+| A dare has been tried before it's sent. | A sketch passes the check just when its cards match it in three trial runs, they score at least 99.6% on both counts in a run that opens with each card, and the friend's starting cards miss it in one run. A link is copied only after the check has passed. Only cards that win the three trials open from a link, and cards that pass the check always do, if their number is the link's and the slider can set their turns. The friend starts at full width and unmirrored. | Writing and reading the link, so that it holds the cards that were checked and is refused if it's cut short. That the trials differ from one another, and that later runs match too. That the friend gets the pins and none of the hops. |
+| Undo brings back the cards that this plate had, and never another's. | In a list of steps, a change adds the cards from before it, keeps the last 100, and drops what could have been redone. One that ends as it began leaves Undo and Redo as they were. Undo and Redo each move by one step if there is one, and lose or reorder none. Beginning, undoing or redoing a step touches no other plate's saved cards or steps. | That each change is one step on the open plate, and that the list is saved and read back whole, after a reload or in another tab. If one saved step can't be read, all of that plate's steps are dropped. |
 
-All that's drawn is only tested, and so are the pace, taps and drags, held keys, saving, surprises
-and the code in a link. Tests also check that each plate can be matched with the page's controls,
-and that its answer stops matching if one slider is a notch off, a mirror is turned off or any ban
-is lifted. The one exception is the Spleenwort's stalk, which may be a notch longer.
+No proof covers two tabs that save at the same moment, and one can then write over the other
+(REVIEWS.md). Apart from the one about hopping, the proofs say nothing of a call that panics. Those
+about clearing the run rest on Stet's model of a page's vars, which is experimental. Those about
+distances rest on a table of sines and cosines, which is checked as it's built, and hold within
+fifty sheets of the corner, which the flea is proved never to leave.
 
-The `tested claim`s in state/ say that the flags, the run, the verdict, the cards and what's saved
-agree. They aren't proved, but are checked after every event of every page test. Those tests change
-the deck in every way that the page offers, and play long sessions against a plain model, in one tab
-and in two. The proofs about sweeping rest on Stet's model of a page's vars, which is experimental.
-Apart from the one about hopping, the proofs say nothing of a call that panics.
+Tests check that each plate can be matched with the page's controls, and that its answer stops
+matching if one slider is a notch off, a mirror is turned off or any ban is lifted. The one
+exception is the Spleenwort's stalk, which may be a notch longer.
+
+The page tests change the cards in every way that the page offers, and play long sessions against a
+plain model, in one tab and in two that take turns. After every event, the `tested claim`s in state/
+check that the flags, the run, the verdict, the cards and what's saved agree. Those aren't proved.
 
 ## What the brief left open
 
