@@ -1,0 +1,94 @@
+#!/usr/bin/env python3
+"""Checks that the page's messages can be read, in light and dark mode.
+
+It goes by a picture of the window, so it doesn't matter which style gave the words their color.
+"""
+import json
+import sys
+
+from chromium import Window, browsing
+
+LEAST_CONTRAST = 4.5
+
+# Gives each run of words with its contrast. Its ground is the commonest color in its box, and its
+# ink is the color there that's least like that.
+MEASURE = """async (png, selector) => {
+  const bytes = Uint8Array.from(atob(png), it => it.charCodeAt(0))
+  const picture = await createImageBitmap(new Blob([bytes]))
+  const pen = new OffscreenCanvas(picture.width, picture.height).getContext('2d')
+  pen.drawImage(picture, 0, 0)
+
+  const linear = it => it <= 0.04045 ? it / 12.92 : ((it + 0.055) / 1.055) ** 2.4
+  const luminance = color => [0.2126, 0.7152, 0.0722]
+    .reduce((sum, share, i) => sum + share * linear((color >> 8 * i & 255) / 255), 0)
+  const ratio = (a, b) => (Math.max(a, b) + 0.05) / (Math.min(a, b) + 0.05)
+  const contrastIn = box => {
+    const edges = [box.x, box.y, box.width, box.height].map(it => it * devicePixelRatio)
+    const counts = new Map()
+    for (const color of new Uint32Array(pen.getImageData(...edges).data.buffer))
+      counts.set(color, (counts.get(color) ?? 0) + 1)
+    const shades = [...counts].sort((a, b) => b[1] - a[1]).map(([color]) => luminance(color))
+    return Math.max(...shades.map(shade => ratio(shade, shades[0])))
+  }
+
+  const found = [], range = new Range()
+  const texts = document.createTreeWalker(document.body, NodeFilter.SHOW_TEXT)
+  for (let text; text = texts.nextNode();) {
+    if (!/\\w/.test(text.data) || !text.parentElement.matches(selector)) continue
+    range.selectNode(text)
+    found.push([text.data, contrastIn(range.getClientRects()[0])])
+  }
+  return found
+}"""
+
+faults = []
+
+
+def read(window, message):
+    """Waits for the page to show a message that begins with these words, and measures it."""
+    window.wait_for(f"document.body.innerText.includes({json.dumps(message)})")
+    for mode in ["light", "dark"]:
+        window.call(
+            "Emulation.setEmulatedMedia", features=[{"name": "prefers-color-scheme", "value": mode}]
+        )
+        window.run("document.getAnimations().forEach(it => it.finish())")
+        png = window.call("Page.captureScreenshot", optimizeForSpeed=True)["data"]
+        found = window.run(f"({MEASURE})('{png}', '.toast *')")
+        if not any(words.startswith(message) for words, _ in found):
+            faults.append(f'In {mode} mode, "{message}" is out of sight.')
+        for words, contrast in found:
+            if contrast < LEAST_CONTRAST:
+                faults.append(f'In {mode} mode, "{words}" has a contrast of {contrast:.2f}.')
+
+
+def open_page(browser, query=""):
+    window = Window(browser, browser.new_profile(), pixel_ratio=2)
+    window.visit(query)
+
+    # A slow machine mustn't lose a message before it has been measured.
+    window.run("window.setTimeout = () => 0")
+    return window
+
+
+def dare(browser, answer, *steps):
+    """Changes a new sketch, and sends it. A step is a control to click, or a slider and its notch."""
+    window = open_page(browser)
+    for step in ["Sketchbook", *steps, "Dare a friend"]:
+        window.click(step) if isinstance(step, str) else window.slide(*step)
+    read(window, answer)
+
+
+def only_after_itself(card):
+    return [f"Card {card}", *(f"{other} may follow" for other in "ABCD" if other != card)]
+
+
+with browsing() as browser:
+    dare(browser, "Link copied.")
+    dare(browser, "Some footprints fall off the sheet", ("Part of the way", 0), ("Turn", 135))
+    dare(browser, "One card is a dead end", *only_after_itself("A"), "A may follow")
+    dare(browser, "These cards can draw a different", *only_after_itself("A"), *only_after_itself("B"))
+    dare(browser, "Your friend's cards would match", "Remove", "Remove", "Remove")
+    read(open_page(browser, "?cards=4&dare=000c00"), "That link isn't a puzzle.")
+
+if faults:
+    sys.exit("\n".join(dict.fromkeys(faults)))
