@@ -1,5 +1,5 @@
 #!/usr/bin/env python3
-"""Checks that the page's messages can be read, in light and dark mode.
+"""Checks that the page's words can be read, in light and dark mode, as each message comes up.
 
 It goes by a picture of the window, so it doesn't matter which style gave the words their color.
 """
@@ -10,9 +10,12 @@ from chromium import Window, browsing
 
 LEAST_CONTRAST = 4.5
 
+# Words that aren't shown, a disabled button's, and the letters on the pins and the cards' faces.
+EXEMPT = ".sr-only, :disabled, svg, .front b"
+
 # Gives each run of words with its contrast. Its ground is the commonest color in its box, and its
 # ink is the color there that's least like that.
-MEASURE = """async (png, selector) => {
+MEASURE = """async (png, exempt) => {
   const bytes = Uint8Array.from(atob(png), it => it.charCodeAt(0))
   const picture = await createImageBitmap(new Blob([bytes]))
   const pen = new OffscreenCanvas(picture.width, picture.height).getContext('2d')
@@ -34,9 +37,14 @@ MEASURE = """async (png, selector) => {
   const found = [], range = new Range()
   const texts = document.createTreeWalker(document.body, NodeFilter.SHOW_TEXT)
   for (let text; text = texts.nextNode();) {
-    if (!/\\w/.test(text.data) || !text.parentElement.matches(selector)) continue
     range.selectNode(text)
-    found.push([text.data, contrastIn(range.getClientRects()[0])])
+    const [box] = range.getClientRects(), holder = text.parentElement
+    if (!box || !/\\w/.test(text.data) || holder.closest(exempt)) continue
+
+    // Covered words are left out, but the sheet's top layer is clear.
+    const onTop = document.elementFromPoint(box.x + box.width / 2, box.y + box.height / 2)
+    if (holder.contains(onTop) || onTop?.matches('.sheet > svg'))
+      found.push([text.data, contrastIn(box)])
   }
   return found
 }"""
@@ -53,7 +61,7 @@ def read(window, message):
         )
         window.run("document.getAnimations().forEach(it => it.finish())")
         png = window.call("Page.captureScreenshot", optimizeForSpeed=True)["data"]
-        found = window.run(f"({MEASURE})('{png}', '.toast *')")
+        found = window.run(f"({MEASURE})('{png}', '{EXEMPT}')")
         if not any(words.startswith(message) for words, _ in found):
             faults.append(f'In {mode} mode, "{message}" is out of sight.')
         for words, contrast in found:
@@ -70,12 +78,15 @@ def open_page(browser, query=""):
     return window
 
 
-def dare(browser, answer, *steps):
-    """Changes a new sketch, and sends it. A step is a control to click, or a slider and its notch."""
-    window = open_page(browser)
-    for step in ["Sketchbook", *steps, "Dare a friend"]:
+def play(window, answer, *steps):
+    """A step is a control to click, or a slider and its notch."""
+    for step in steps:
         window.click(step) if isinstance(step, str) else window.slide(*step)
     read(window, answer)
+
+
+def dare(browser, answer, *changes):
+    play(open_page(browser), answer, "Sketchbook", *changes, "Dare a friend")
 
 
 def only_after_itself(card):
@@ -89,6 +100,16 @@ with browsing() as browser:
     dare(browser, "These cards can draw a different", *only_after_itself("A"), *only_after_itself("B"))
     dare(browser, "Your friend's cards would match", "Remove", "Remove", "Remove")
     read(open_page(browser, "?cards=4&dare=000c00"), "That link isn't a puzzle.")
+
+    window = open_page(browser)
+    play(window, "Not yet", "Hint", "Skip to the end")
+    play(window, "No card may follow A", *(f"{card} may follow" for card in "ABC"))
+    window.run("Storage.prototype.setItem = () => { throw new DOMException('It is full.') }")
+    play(window, "Your changes couldn't be saved", "Undo")
+    play(window, "A match!", "Snowflake", ("Part of", 11), "Same hop", "Add a card", "Skip to")
+    window.run("navigator.clipboard.writeText = () => Promise.reject(); document.execCommand = () => false")
+    play(window, "Copy this link", "Sketchbook", "Dare a friend")
+    play(window, "The flea draws a card at random", "How it works")
 
 if faults:
     sys.exit("\n".join(dict.fromkeys(faults)))
