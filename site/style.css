@@ -93,6 +93,9 @@ body { background: none; }
   &:hover:enabled { background: #ffffff24; }
 }
 
+/* A message has a pale box of its own, so it can't take the desk's pale words. */
+.toast { color: var(--black-ink); }
+
 @media (width < 68rem) {
   .desk {
     grid-template:

@@ -38,7 +38,6 @@ svg { overflow: visible; }
   font-weight: 700;
   letter-spacing: 0.1em;
   text-transform: uppercase;
-  opacity: 0.85;
   rotate: -10deg;
 }
 
