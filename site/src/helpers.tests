@@ -1,5 +1,5 @@
 // Ways to read the page back, which all the page tests share.
-import test_tabs { BoundingBox, BrowserTab, TestColor, css }
+import test_tabs { BoundingBox, BrowserTab, TestColor, css, open_blank_tab }
 
 pub fn number_in(text: Str) -> Int {
   text.replace(",", "").words().list().filter_map(word => word.to_int()).first()
@@ -99,3 +99,20 @@ pub fn grow_spleenwort(tab: BrowserTab) {
 }
 
 pub fn open_leaf(tab: BrowserTab, title: Str) { tab.click(css(".name", text: title)) }
+
+pub fn open_phone() -> BrowserTab {
+  tab = open_blank_tab()
+  tab.add_touch_screen()
+  tab.resize(390, 750)
+  tab.visit("/")
+  tab
+}
+
+// Swipes 180 pixels straight up from a point of an element, and checks that the page scrolls.
+pub fn swipe_up(tab: BrowserTab, target: Str, x: F64, y: F64) {
+  tab.finger_down(target, x, y)
+  top = tab.bounding_box(css("h1")).y
+  tab.finger_move(target, x, y - 180.0)
+  tab.finger_up()
+  expect tab.bounding_box(css("h1")).y < top
+}

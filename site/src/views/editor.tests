@@ -1,6 +1,7 @@
 import test_tabs { BrowserTab, css, open_tab, wait }
 import ../helpers {
-  cards_shown, counts_shown, open_card, open_leaf, set_width, toggle_bans, toggle_mirror,
+  cards_shown, counts_shown, hops_shown, open_card, open_leaf, open_phone, pin_place, set_width,
+  sheet, swipe_up, toggle_bans, toggle_mirror,
 }
 
 with test_tabs
@@ -88,4 +89,49 @@ test "a width and a mirror are copied, reach another tab, and are undone after a
   expect cards_shown(first) == wanted
   for _ in 0..4 { first.click("Undo") }
   for tab in [first, second] { expect cards_shown(tab) == dealt and tab.is_disabled("Undo") }
+}
+
+// Puts a finger on a slider, this part of the way along it, and drags it by way of the others.
+fn slide_finger(tab: BrowserTab, slider: Str, parts: [F64]) {
+  box = tab.bounding_box(slider)
+  tab.finger_down(slider, parts[0] * box.width, box.height / 2.0)
+  for part in parts[1..] { tab.finger_move(slider, part * box.width, box.height / 2.0) }
+}
+
+test "a swipe that starts on a slider leaves the card, the run and the report" {
+  set_time_limit(2m)
+  slider = each("Part of the way", "Turn", "Width")
+  tab = open_phone()
+  tab.click("Skip to the end")
+  box = tab.bounding_box(slider)
+  swipe_up(tab, slider, box.width / 5.0, box.height / 2.0)
+  expect cards_shown(tab)[0] == "Card A: 1/2 of the way, no turn"
+  expect counts_shown(tab).sum() == 40_000 and tab.is_visible("Not yet") and tab.is_disabled("Undo")
+
+  tab.click("Hop again")
+  wait(2s)
+  hops = hops_shown(tab)
+  swipe_up(tab, slider, box.width / 5.0, box.height / 2.0)
+  wait(2s)
+  expect tab.is_visible("Pause") and hops_shown(tab) > hops > 0
+}
+
+test "a finger's tap on a slider is one step, and so is its drag" {
+  tab = open_phone()
+  for (parts, way) in [([0.2][..], "1/4"), ([0.2, 0.6, 1.0][..], "9/10")] {
+    slide_finger(tab, "Part of the way", parts)
+    tab.finger_up()
+    expect cards_shown(tab)[0] == "Card A: {way} of the way, no turn"
+  }
+
+  for way in ["1/4", "1/2"] {
+    tab.click("Undo")
+    expect cards_shown(tab)[0] == "Card A: {way} of the way, no turn"
+  }
+
+  expect tab.is_disabled("Undo")
+  tab.finger_down(sheet(), 800.0, 260.0)
+  tab.finger_move(sheet(), 500.0, 95.0)
+  tab.finger_up()
+  expect pin_place(tab, "C") == "translate(500 135)"
 }
