@@ -101,11 +101,12 @@ fn everything(tab: BrowserTab) -> List<Text> {
     + tab.stored_keys(:local).filter_map(key => tab.stored(:local, key))
 }
 
-// A hooked swipe slips sideways before it sets off, and a slanting one goes as far across as down.
+// A hooked swipe slips sideways before it sets off, and a slanting one goes nearly as far across as
+// down. A straight one is short, so that it stays in the window from the first and last controls.
 type Swipe = straight | hooked | slanting
 
 table path_of(swipe: Swipe) -> List<(F64, F64)> {
-  :straight => [(0.0, 100.0)]
+  :straight => [(0.0, 32.0)]
   :hooked   => [(12.0, 0.0), (12.0, 100.0)]
   :slanting => [(96.0, 100.0)]
 }

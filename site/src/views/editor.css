@@ -2,7 +2,6 @@
 h2, b { color: var(--ink); }
 label, legend { font-size: 1rem; font-weight: 400; }
 label { gap: 0.1rem; }
-input[type="range"] { width: 100%; }
 
 .shape { display: grid; grid-template-columns: 1fr auto; align-items: center; gap: 1.25rem; }
 .shape label:has([role="switch"]) { gap: 0.4rem; }

@@ -4,6 +4,7 @@ import ../rules/deck { Card }
 import ../rules/hop { Stride, Turn, Width }
 import ../rules/wording { turn_in_words }
 import ../state/desk
+import ./slider { Slider }
 
 pub view Editor(card: Card) {
   fn set_stride(notch: Int) {
@@ -20,15 +21,13 @@ pub view Editor(card: Card) {
     <h2>"Card {card.letter.label}"</h2>
     <label>
       <span>"Hop " <b>{card.stride.label}</b> " of the way to pin {card.letter.label},"</span>
-      <input
-        type="range"
+      <Slider
         aria-label="Part of the way"
         aria-valuetext={card.stride.label}
         min="0"
         max={Stride.all.size - 1}
-        value={Int(card.stride)}
-        on.input={set_stride(value)}
-        on.change={desk.finish_adjusting()}
+        notch={Int(card.stride)}
+        on.slide={set_stride(value)}
       />
     </label>
     <label>
@@ -37,16 +36,14 @@ pub view Editor(card: Card) {
         <b>{turn_in_words(card.turn)}</b>
         " round it."
       </span>
-      <input
-        type="range"
+      <Slider
         aria-label="Turn"
         aria-valuetext={turn_in_words(card.turn)}
         min="-180"
         max="180"
         step="5"
-        value={Int(card.turn)}
-        on.input={set_turn(value)}
-        on.change={desk.finish_adjusting()}
+        notch={Int(card.turn)}
+        on.slide={set_turn(value)}
       />
     </label>
     <Shape card={card}/>
@@ -71,15 +68,13 @@ view Shape(card: Card) {
   <div class="shape">
     <label>
       <span>"Its copy is " <b>{card.width.label}</b> "."</span>
-      <input
-        type="range"
+      <Slider
         aria-label="Width"
         aria-valuetext={card.width.label}
         min="0"
         max={Width.all.size - 1}
-        value={Int(card.width)}
-        on.input={set_width(value)}
-        on.change={desk.finish_adjusting()}
+        notch={Int(card.width)}
+        on.slide={set_width(value)}
       />
     </label>
     <label>

@@ -135,3 +135,15 @@ test "a finger's tap on a slider is one step, and so is its drag" {
   tab.finger_up()
   expect pin_place(tab, "C") == "translate(500 135)"
 }
+
+test "a card follows a finger along its slider, and takes a very short drag as the finger lifts" {
+  tab = open_phone()
+  slide_finger(tab, "Turn", [0.5, 0.75])
+  expect cards_shown(tab)[0] == "Card A: 1/2 of the way, 95° clockwise"
+  tab.cancel_touch()
+  slide_finger(tab, "Turn", [0.5, 0.547])
+  tab.finger_up()
+  expect cards_shown(tab)[0] == "Card A: 1/2 of the way, 20° clockwise"
+  tab.click("Undo")
+  expect cards_shown(tab)[0] == "Card A: 1/2 of the way, 95° clockwise"
+}

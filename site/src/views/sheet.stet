@@ -5,6 +5,7 @@ import ../state/grip { Pixel }
 import ../state/inquest
 import ../state/outing
 import ./dust { Dust }
+import ./finger
 import ./flea { Flea }
 import ./lens { Lens }
 import ./paint { Engraving }
@@ -18,9 +19,22 @@ fn spot_of(event: PointerEvent) -> Spot {
   Spot { x: event.x * scale, y: event.y * scale }
 }
 
+// A finger that has landed clear of the pins. It chooses a footprint only if it turns out to tap.
+var landing: PointerEvent? = none
+
 fn press(event: PointerEvent) {
   grip.anchor(event.id, spot_of(event))
-  if grip.held_letter is none { inquest.choose_at(spot_of(event)) }
+  @landing = none
+  if grip.held_letter is not none { return }
+  if finger.may_scroll(event) { @landing = event } else { inquest.choose_at(spot_of(event)) }
+}
+
+fn lift(event: PointerEvent) {
+  if @landing.take() is some(down) and finger.is_tap(down, event) {
+    inquest.choose_at(spot_of(down))
+  }
+
+  grip.let_go(event.id)
 }
 
 fn follow(event: PointerEvent) {
@@ -56,7 +70,7 @@ pub view Sheet() {
       on.pointermove={follow(event)}
       on.pointerdown={press(event)}
       on.pointerleave={inquest.point_away()}
-      on.pointerup={grip.let_go(event.id)}
+      on.pointerup={lift(event)}
       on.pointercancel={grip.let_go(event.id)}
     >
       <RouteLines/>
