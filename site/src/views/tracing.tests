@@ -61,3 +61,29 @@ test "once the flea has started, the caption says when the tracing comes back" {
   expect tab.texts(css(".tracing small")) == [usual] and tab.count(css("#tracing")) == 1
   expect tab.is_visible("The flea is waiting, with ink on its feet.")
 }
+
+const doily = "00082601f4005000b401080d035f012200b402081a035f02c600b4"
+  + "03083401f4039800b4040829008902c600b40508130089012200b4"
+
+test "on a dare whose copies overlap, the right cards' tracing has no branch off the target" {
+  set_time_limit(2m)
+  tab = open_tab("/?cards=6&dare={doily}")
+  for (card, banned) in [
+    ("A", "B C F"), ("B", "A C D"), ("C", "B D E"), ("D", "C E F"), ("E", "A D F"), ("F", "A B E"),
+  ] {
+    toggle_bans(tab, card, banned.words().list())
+  }
+
+  open_card(tab, "A")
+  for y in [100.0, 480.0] { expect inks_near(tab, "#tracing", 500.0, y) != [] }
+  expect inks_near(tab, "#tracing", 414.0, 230.0) == []
+}
+
+test "the tracing spills into the lace's corner until A is forbidden after A" {
+  tab = open_tab("/")
+  open_leaf(tab, "Lace")
+  expect inks_near(tab, "#tracing", 210.0, 210.0) != []
+  expect inks_near(tab, ".guide", 210.0, 210.0) == []
+  toggle_bans(tab, "A", ["A"])
+  expect inks_near(tab, "#tracing", 210.0, 210.0) == []
+}
