@@ -1,7 +1,9 @@
 import ./deck { Letter }
+import ./deck_code
 import ./hop { Width }
 import ./plates { Plate }
 import ./puzzle { Puzzle }
+import ./sketch
 import ./spot { Pin }
 
 // How many spots in a thousand of card A's copy fall outside the plate's target.
@@ -63,4 +65,73 @@ test "a flat card's ban leaves in what's on its line, but beyond its ends" {
   above = target.spots[..5000].filter(spot => (spot.x - 420.0).abs() < 1.0 and spot.y < 770.0)
   expect above.size > 10 and above.all(spot => traced.has(hop.carry(spot)))
   expect traced.size < 4950
+}
+
+fn target_of(deck: Deck) -> Target { Target.of(deck) else panic("it has no dead end") }
+
+// The page traces this many spots.
+fn tracing(card: Card, deck: Deck, target: Target) -> List<Spot> {
+  copy_by(card, deck, target, 12_000)
+}
+
+fn is_on_target(spots: [Spot], target: Target) -> Bool {
+  100 * spots.count(spot => target.covers(spot)) >= 99 * spots.size
+}
+
+// The tracings are judged as a run's dust is, for strays and for gaps.
+fn expect_true_tracings(deck: Deck) {
+  target = target_of(deck)
+  tracings = deck.cards.map(card => tracing(card, deck, target))
+  for spots in tracings { expect spots.size > 0 and is_on_target(spots, target) }
+  inked = Stencil(tracings.flat_map(it => it), 2)
+  expect 100 * target.spots.count(spot => inked.covers(spot)) >= 99 * target.spots.size
+}
+
+// Six cards in a ring, each of which bans three.
+fn doily() -> Deck {
+  deck_code.parse(
+    "00082601f4005000b401080d035f012200b402081a035f02c600b4"
+      + "03083401f4039800b4040829008902c600b40508130089012200b4"
+  ) else panic("it's a deck")
+}
+
+test "the cards that drew a plate or a surprise each trace a part of it, and together all of it" {
+  set_time_limit(5m)
+  surprises = List.filled_by(100, seed => sketch.surprise(seed))
+  expect surprises.count(deck => deck.cards.any(card => not card.bans.is_empty())) >= 25
+  for deck in surprises + Plate.all.map(plate => Puzzle.of(plate).answer) + [doily()] {
+    expect_true_tracings(deck)
+  }
+}
+
+test "so do overlapping cards with bans, when one is narrowed, mirrored or flat" {
+  set_time_limit(2m)
+  (width, is_mirrored) = (each(Width.all), each(false, true))
+  var deck = doily()
+  deck.put(Card { ..deck.cards[1], width, is_mirrored })
+  expect_true_tracings(deck)
+}
+
+test "where copies overlap, a card still spills if its turn is wrong or a ban on it is missing" {
+  set_time_limit(2m)
+  target = target_of(doily())
+  for card in doily().cards {
+    var turned = doily()
+    turned.put(Card { ..card, turn: 5 })
+    expect not is_on_target(tracing(Card { ..card, turn: 5 }, turned, target), target)
+
+    for banned in card.bans {
+      var lax = doily()
+      lax.put(Card { ..card, bans: card.bans.filter(it => it != banned) })
+      expect not is_on_target(tracing(lax.cards[Int(banned)], lax, target), target)
+    }
+  }
+}
+
+test "a deck with a dead end is traced too" {
+  var deck = Puzzle.of(:lace).answer
+  target = target_of(deck)
+  deck.put(Card { ..deck.cards[0], bans: Letter.all[..4] })
+  spots = tracing(deck.cards[0], deck, target)
+  expect spots.size > 8000 and is_on_target(spots, target)
 }
