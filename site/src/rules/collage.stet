@@ -1,8 +1,9 @@
 // One card's copy of the target. A deck is right when its cards' copies make up the target again.
-import ./deck { Card, Deck }
+import ./deck { Card, Deck, Letter }
+import ./run { Run }
 import ./spot { Spot }
 import ./stencil { Stencil }
-import ./verdict { Target }
+import ./verdict { Target, dust_seed, warm_up_hops }
 
 // Where `card` would carry the first `size` spots of the target. It leaves out those that the flea
 // could only have reached by a card that bans this one.
@@ -14,12 +15,36 @@ pub fn copy_by(card: Card, deck: Deck, target: Target, size: Size) -> List<Spot>
 
   has_flat_card = deck.cards.any(other => other.width == :flat)
   pressed: Stencil? = if has_flat_card { pressed_flat(target) } else { none }
+  (open, barred) = rehearse(deck, card.letter, size)
   target.spots[..size]
-    .filter(
-      spot => not could_reach(banning, spot, target, pressed)
-        or could_reach(allowing, spot, target, pressed)
-    )
+    .filter(spot => {
+      if not could_reach(banning, spot, target, pressed) { return true }
+
+      // Where copies overlap, one hop back can't tell which card comes here, as that depends on the
+      // bans before it. So the deck's own flea has the last word, if it comes near.
+      could_reach(allowing, spot, target, pressed)
+        and (open.covers(spot) or not barred.covers(spot))
+    })
     .map(spot => hop.carry(spot))
+}
+
+// Where this deck's own flea stands when it may play `next`, and where it stands when it may not.
+// Like a target's flea, it draws by `dust_seed`, so the right cards come near every traced spot.
+fn rehearse(deck: Deck, next: Letter, size: Size) -> (Stencil, Stencil) {
+  var open = List<Spot>(), barred = List<Spot>()
+  if Run.of(deck, dust_seed) is some(start) {
+    var run = start
+    run.hop_until(warm_up_hops + size)
+    for print in run.footprints[warm_up_hops..] {
+      if run.cards[print.card].allows(next) {
+        open.push(print.spot)
+      } else {
+        barred.push(print.spot)
+      }
+    }
+  }
+
+  (Stencil(open, 1), Stencil(barred, 1))
 }
 
 const middle = 500.0

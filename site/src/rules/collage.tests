@@ -1,3 +1,4 @@
+import ./dare
 import ./deck { Letter }
 import ./deck_code
 import ./hop { Width }
@@ -108,7 +109,8 @@ test "so do overlapping cards with bans, when one is narrowed, mirrored or flat"
   set_time_limit(2m)
   (width, is_mirrored) = (each(Width.all), each(false, true))
   var deck = doily()
-  deck.put(Card { ..deck.cards[1], width, is_mirrored })
+  deck.put(Card { ..deck.cards[0], width, is_mirrored })
+  expect dare.flaw_in(deck) is none
   expect_true_tracings(deck)
 }
 

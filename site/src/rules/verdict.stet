@@ -34,6 +34,8 @@ pub fn Target.of(deck: Deck) -> Target? {
 
 pub fn Target.covers(self, spot: Spot) -> Bool { @stencil.covers(spot) }
 
+pub const dust_seed = 0
+
 // What a deck draws in this many hops, less the warm-up. It's the same each time.
 pub fn dust_of(deck: Deck, hops: Size) -> List<Spot>? {
   claim (result is none) == not deck.dead_ends().is_empty()
@@ -45,7 +47,7 @@ pub fn dust_of(deck: Deck, hops: Size) -> List<Spot>? {
 
   claim if result is some(spots) { spots.size == max(hops - 40, 0) }
 
-  var run = try Run.of(deck, 0)
+  var run = try Run.of(deck, dust_seed)
   run.hop_until(hops)
   settled_spots(run)
 }
