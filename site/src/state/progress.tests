@@ -1,6 +1,6 @@
 import random
-import test_tabs { BrowserTab, open_blank_tab, open_tab }
-import ../helpers { cards_shown, laid_out, open_card, open_leaf, pin_place }
+import test_tabs { BrowserTab, css, open_blank_tab, open_tab }
+import ../helpers { cards_shown, laid_out, mend_triangle, open_card, open_leaf, pin_place }
 
 with test_tabs
 
@@ -213,4 +213,97 @@ test "saved steps that can't be read are forgotten, and new ones work" {
   tab.type("Turn", "35")
   tab.click("Undo")
   expect laid_out(tab) == dealt and tab.is_disabled("Undo")
+}
+
+fn sealed(tab: BrowserTab) -> List<Text> { tab.texts(css("[role=tab]:has(.seal) .name")) }
+
+fn all_saved(tab: BrowserTab) -> List<(Text, Text?)> {
+  tab.stored_keys(:local).map(key => (key, tab.stored(:local, key)))
+}
+
+fn deliver(saves: [(Text, Text?)], tab: BrowserTab) {
+  for (key, text) in saves { tab.store(:local, key, text) }
+}
+
+type Gesture = pin | slider | arrow
+
+// Takes a gesture on card A a little further. It begins at stage 0, and ends at stage 3.
+fn go_on(tab: BrowserTab, gesture: Gesture, stage: Int) {
+  match gesture {
+    :pin => tab.point_at(css(".sheet > svg"), 500.0 + 50.0 * F64(stage), 60.0)
+    :slider => tab.point_at("Turn", 20.0 + 30.0 * F64(stage), 10.0)
+    :arrow => if stage == 0 { tab.focus("Pin A") } else { tab.key_repeat("down") }
+  }
+
+  if stage == 0 {
+    if gesture == :arrow { tab.key_down("down") } else { tab.pointer_down() }
+  }
+
+  if stage == 3 {
+    if gesture == :arrow { tab.key_up("down") } else { tab.pointer_up() }
+  }
+}
+
+// Storage has no lock, so two windows can each save before they've heard from the other, and then
+// the later text wins. Here they're in separate browsers, and the test carries their saves across.
+test "a match and a gesture in another window are both kept whole, whichever is saved last" {
+  set_time_limit(3m)
+  (gesture, is_match_last) = (each(Gesture.all), each(false, true))
+  (hopper, dragger) = (open_tab("/", browser: "hopper"), open_tab("/", browser: "dragger"))
+  mend_triangle(hopper)
+  deliver(all_saved(hopper), dragger)
+  open_leaf(dragger, "Sketchbook")
+  sketched = laid_out(dragger)
+  for stage in 0..2 { go_on(dragger, gesture, stage) }
+  agreed = all_saved(dragger)
+  deliver(agreed, hopper)
+
+  hopper.click("Skip to the end")
+  go_on(dragger, gesture, 2)
+  order = if is_match_last { [dragger, hopper] } else { [hopper, dragger] }
+  saves = order.flat_map(tab => all_saved(tab).filter(it => not agreed.has(it)))
+  expect saves.size >= 2
+  for tab in order { deliver(saves, tab) }
+  go_on(dragger, gesture, 3)
+  deliver(all_saved(dragger), hopper)
+
+  expect hopper.is_visible("A match!") and laid_out(dragger) != sketched
+  for tab in order {
+    expect sealed(tab) == ["Triangle"]
+    tab.reload()
+    expect sealed(tab) == ["Triangle"]
+  }
+
+  dragger.click("Undo")
+  expect laid_out(dragger) == sketched and dragger.is_disabled("Undo")
+}
+
+// The Triangle was matched. Then the Sketchbook's card A was turned, and its pin was moved down.
+const saved_with_its_seals = """
+  \{"open":"sketchbook","decks":\{
+  "triangle":"0008000046037000b401080003a2037000b402080001f4008700b4",
+  "sketchbook":"000c0001f4009600d7010c00034e02bc00b4020c00009a02bc00b403020001f401f400c8"},
+  "histories":\{"triangle":\{"past":[],
+  "start":"0008000046037000b401080003a2037000b40208000320012c00b4","future":[]},"sketchbook":\{
+  "past":["000c0001f4006400b4010c00034e02bc00b4020c00009a02bc00b403020001f401f400c8"],
+  "start":"000c0001f4006400d7010c00034e02bc00b4020c00009a02bc00b403020001f401f400c8","future":[]}},
+  "matched":["triangle"]}
+  """
+
+test "a save that has its seals beside its cards keeps them, and its cards and its steps" {
+  fresh = open_tab("/", browser: "fresh")
+  open_leaf(fresh, "Sketchbook")
+  tab = open_blank_tab()
+  tab.store(:local, "flea-progress", saved_with_its_seals)
+  tab.visit("/")
+  expect sealed(tab) == ["Triangle"]
+  expect pin_place(tab, "A") == "translate(500 150)" and turns(tab)[0] == "35° clockwise"
+  for _ in 0..2 { tab.click("Undo") }
+  expect laid_out(tab) == laid_out(fresh) and tab.is_disabled("Undo")
+
+  open_leaf(tab, "Snowflake")
+  tab.type("Part of the way", "11")
+  for button in ["Same hop for all", "Add a card", "Skip to the end"] { tab.click(button) }
+  tab.reload()
+  expect sealed(tab) == ["Triangle", "Snowflake"]
 }
