@@ -8,7 +8,7 @@ import ../rules/verdict { Verdict }
 import ./desk
 
 // `decks` has the code of the cards last left on each leaf, by the leaf's name, and `histories`
-// has its steps.
+// has its steps. `matched` has the seals that an older page saved, and is never added to.
 data Progress {
   open: Text = "",
   decks: Map<Text, Text> = Map(),
@@ -19,6 +19,14 @@ data Progress {
 Progress is Json
 
 live saved = storage.slot("flea-progress", Progress {}, on.outside_change: desk.catch_up())
+
+// The names of the leaves that have been matched.
+data Seals { matched: List<Text> = [] }
+Seals is Json
+
+// A run ends by itself, perhaps while another window is saving each move of a drag. A slot is saved
+// whole, so the two mustn't share one.
+live seals = storage.slot("flea-seals", Seals {})
 
 pub fn last_open() -> Text { @saved.value.open }
 
@@ -77,11 +85,13 @@ fn is_readable(history: History) -> Bool {
   history.past.all(is_deck) and is_deck(history.start) and history.future.all(is_deck)
 }
 
-pub fn is_matched(name: Str) -> Bool { @saved.value.matched.has(name) }
+pub fn is_matched(name: Str) -> Bool {
+  @seals.value.matched.has(name) or @saved.value.matched.has(name)
+}
 
 // Every caller has to show a verdict that's a match, so nothing else can seal a plate.
 pub fn keep_matched(name: Str, verdict: Verdict) {
   proved require verdict.is_match()
 
-  @saved.change(it => if not it.matched.has(name) { it.matched.push(name) })
+  @seals.change(it => if not it.matched.has(name) { it.matched.push(name) })
 }
