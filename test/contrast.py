@@ -53,7 +53,7 @@ faults = []
 
 
 def read(window, message):
-    """Waits for the page to show a message that begins with these words, and measures it."""
+    """Waits for the page to show a message that begins with these words, and measures all."""
     window.wait_for(f"document.body.innerText.includes({json.dumps(message)})")
     for mode in ["light", "dark"]:
         window.call(
@@ -99,7 +99,11 @@ with browsing() as browser:
     dare(browser, "One card is a dead end", *only_after_itself("A"), "A may follow")
     dare(browser, "These cards can draw a different", *only_after_itself("A"), *only_after_itself("B"))
     dare(browser, "Your friend's cards would match", "Remove", "Remove", "Remove")
-    read(open_page(browser, "?cards=4&dare=000c00"), "That link isn't a puzzle.")
+
+    # A message stays on top of the help, where it might take other colors.
+    window = open_page(browser, "?cards=4&dare=000c00")
+    read(window, "That link isn't a puzzle.")
+    play(window, "That link isn't a puzzle.", "How it works")
 
     window = open_page(browser)
     play(window, "Not yet", "Hint", "Skip to the end")

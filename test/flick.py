@@ -18,7 +18,8 @@ def touch(window, kind, at, *points):
 
 def tap(window, point):
     touch(window, "touchStart", time.time(), point)
-    time.sleep(0.1)
+    for _ in range(5):
+        window.run("new Promise(requestAnimationFrame)")
     touch(window, "touchEnd", time.time())
     time.sleep(0.3)
 
