@@ -23,7 +23,7 @@ The page is written in Stet, whose pages are experimental, and it has been tried
     stet run --watch     # serves it at http://127.0.0.1:8080, and needs Node 22.15 or later
     stet prove           # proves the claims
     stet test            # runs the tests, some of them in Chromium
-    stet test --scripts  # also checks pictures of the page, and needs Python 3
+    stet test --scripts  # also checks colors, flicks and two windows, and needs Python 3.10
     stet release         # writes the site to site/dist
 
 In site/src, rules/ has plain functions and their claims, state/ has the vars, and views/ draws them.
@@ -32,7 +32,8 @@ In site/src, rules/ has plain functions and their claims, state/ has the vars, a
 
 The proofs are about the rules behind the page, for any cards. That the buttons and keys use those
 rules, and that the page shows their answers, is only tested. So are the pace, taps and drags,
-saving and surprises. Distances are in units, and the sheet is 1,000 units wide.
+scrolling, the tracing, the messages' colors, saving and surprises. Distances are in units, and the
+sheet is 1,000 units wide.
 
 | Rule | What's proved | What else is only tested |
 |-|-|-|
@@ -49,11 +50,11 @@ saving and surprises. Distances are in units, and the sheet is 1,000 units wide.
 | A dare has been tried before it's sent. | A sketch passes the check just when its cards match it in three trial runs, they score at least 99.6% on both counts in a run that opens with each card, and the friend's starting cards miss it in one run. A link is copied only after the check has passed. Only cards that win the three trials open from a link, and cards that pass the check always do, if their number is the link's and the slider can set their turns. The friend starts at full width and unmirrored. | Writing and reading the link, so that it holds the cards that were checked and is refused if it's cut short. That the trials differ from one another, and that later runs match too. That the friend gets the pins and none of the hops. |
 | Undo brings back the cards that this plate had, and never another's. | In a list of steps, a change adds the cards from before it, keeps the last 100, and drops what could have been redone. One that ends as it began leaves Undo and Redo as they were. Undo and Redo each move by one step if there is one, and lose or reorder none. Beginning, undoing or redoing a step touches no other plate's saved cards or steps. | That each change is one step on the open plate, and that the list is saved and read back whole, after a reload or in another tab. If one saved step can't be read, all of that plate's steps are dropped. |
 
-No proof covers two tabs that save at the same moment, and one can then write over the other
-(REVIEWS.md). Apart from the one about hopping, the proofs say nothing of a call that panics. Those
-about clearing the run rest on Stet's model of a page's vars, which is experimental. Those about
-distances rest on a table of sines and cosines, which is checked as it's built, and hold within
-fifty sheets of the corner, which the flea is proved never to leave.
+No proof covers two tabs that save at the same moment (Known limits, below). Apart from the one
+about hopping, the proofs say nothing of a call that panics. Those about clearing the run rest on
+Stet's model of a page's vars, which is experimental. Those about distances rest on a table of sines
+and cosines, which is checked as it's built, and hold within fifty sheets of the corner, which the
+flea is proved never to leave.
 
 Tests check that each plate can be matched with the page's controls, and that its answer stops
 matching if one slider is a notch off, a mirror is turned off or any ban is lifted. The one
@@ -62,6 +63,33 @@ exception is the Spleenwort's stalk, which may be a notch longer.
 The page tests change the cards in every way that the page offers, and play long sessions against a
 plain model, in one tab and in two that take turns. After every event, the `tested claim`s in state/
 check that the flags, the run, the verdict, the cards and what's saved agree. Those aren't proved.
+
+These rules are tested, and not proved:
+
+- **Every message can be read,** with a contrast of at least 4.5 to 1 in light and dark mode. A script
+  brings up each one, and measures the words in a picture of the window.
+- **Scrolling changes nothing but which part of the page is seen.** A test swipes from every control
+  and the sheet, and a script stops a gliding page with a finger. Both use Chromium's emulated touch.
+- **The right cards' tracings look right.** With the cards that drew the picture, at least 99% of each
+  card's tracing is on the target, and together they cover at least 99% of it. That's tested for the
+  plates and 100 surprises, and so is that wrong cards still spill. Known limits has the exceptions.
+- **A match that's been shown is kept, whatever is being dragged in another window,** and the drag is
+  still one step. That's tested with the two saves in either order, and in two real windows.
+
+## Known limits
+
+- Two windows that both edit at the same instant can write over each other's cards and steps, even on
+  different plates. Opening a plate counts as an edit. If both match at the same instant, one seal
+  can be lost.
+- On a hand-made dare with bans, a right card's tracing can be over 1% off the target in two cases.
+  One is a picture that runs a little off the sheet. The other is a deck with a card that's seldom or
+  never played, under about 1 hop in 250, since the target has too little of its copy to go by. That
+  was so for 19 of 825 random decks that could be sent, and for none of 1,675 surprises.
+- Each notch of an arrow that's held on a slider is an Undo step.
+- Letting go of Shift while an arrow is held on a pin splits its step in two.
+- Dark forced colors, as in Windows' high contrast, hide the target.
+- The keys A to G go by the letter that's typed, so they play nothing with a Russian layout.
+- A link that's cut before the end of the word "dare" gets no warning, and opens the usual plate.
 
 ## What the brief left open
 
@@ -91,6 +119,9 @@ check that the flags, the run, the verdict, the cards and what's saved agree. Th
 - Changing a card sweeps the dust away, so the counts always belong to the cards on show.
 - A card's diagram has a flag on the sheet, which flies the other way in a mirrored copy. It's drawn
   smaller when the copy swings off the sheet, so that it stays clear of the writing.
+- A card's tracing leaves out the spots that only a card that forbids it could have left. Where copies
+  overlap, so that an allowing card could have too, a short run of the player's own cards decides.
+  The tracing never looks at the answer's cards.
 - The tracing paper is lifted once the flea has started. Its caption then says that it comes back
   when a card is changed, whether its switch is on or off.
 - Each surprise is drawn afresh. Nearly half have a narrowed or mirrored card, and about half of
@@ -101,6 +132,9 @@ check that the flags, the run, the verdict, the cards and what's saved agree. Th
   touch the ring or another letter moves to a clear spot close by.
 - A press on a pin is a tap, which only opens its card, until the pointer is 5 screen pixels from
   where it went down. From then on it's a drag, even if it comes back.
+- A finger or a pen chooses a footprint as it lifts from a tap. It changes a slider's card as it lifts
+  too, or once it has gone 16 pixels further sideways than up or down. Until then only the thumb
+  moves, and that goes back if the page scrolls. A swipe that starts on a pin drags the pin.
 - H acts once for each press, and the other keys repeat while they're held. An arrow with Alt,
   Control or Meta is left to the browser by the pins and the magnifying glass.
 - Undo takes back the latest change to the open plate, whichever tab made it. A whole drag, or
@@ -116,6 +150,8 @@ check that the flags, the run, the verdict, the cards and what's saved agree. Th
 - A card at full width and unmirrored is saved and sent just as it was before there were widths. A
   tab that still runs the page from before them can't read any other card, so it refuses such a
   link, and its next change to such a plate replaces the cards and drops the steps.
+- Seals are saved apart from the cards. Those that an older page saved with them still count, but a
+  tab that still runs that page doesn't see new ones.
 
 ## Stet's parts
 
