@@ -1,6 +1,6 @@
 import ./dare
 import ./deck { Letter }
-import ./deck_code
+import ./fixtures { decoded, doily_code, target_of, with_card }
 import ./hop { Width }
 import ./plates { Plate }
 import ./puzzle { Puzzle }
@@ -9,7 +9,7 @@ import ./spot { Pin }
 
 // How many spots in a thousand of card A's copy fall outside the plate's target.
 fn spill(plate: Plate, deck: Deck) -> Int {
-  target = Target.of(Puzzle.of(plate).answer) else panic("it has no dead end")
+  target = target_of(Puzzle.of(plate).answer)
   spots = copy_by(deck.cards[0], deck, target, 5000)
   1000 * spots.count(spot => not target.covers(spot)) / spots.size
 }
@@ -41,7 +41,7 @@ fn islands(width: Width, is_mirrored: Bool, turn: Int) -> Deck {
 test "at any width, a ban takes just the banning card's part out of a copy" {
   (width, is_mirrored, turn) = (each(Width.all), each(false, true), each(0, 65))
   deck = islands(width, is_mirrored, turn)
-  target = Target.of(deck) else panic("it has no dead end")
+  target = target_of(deck)
 
   // C's part is the top one, and B's is the one on the right below it.
   spots = target.spots[..2000]
@@ -49,8 +49,7 @@ test "at any width, a ban takes just the banning card's part out of a copy" {
     (Letter.c, spots.filter(spot => spot.y > 470.0)),
     (Letter.b, spots.filter(spot => spot.y < 470.0 or spot.x < 500.0)),
   ] {
-    var banned = copy deck
-    banned.put(Card { ..deck.cards[Int(banning)], bans: [:a] })
+    banned = with_card(deck, Card { ..deck.cards[Int(banning)], bans: [:a] })
     expect copy_by(deck.cards[0], banned, target, 2000)
       == kept.map(it => deck.cards[0].hop().carry(it))
   }
@@ -58,17 +57,15 @@ test "at any width, a ban takes just the banning card's part out of a copy" {
 
 test "a flat card's ban leaves in what's on its line, but beyond its ends" {
   // D's stalk stops at 775. Its line goes on up through the leaves, and those are all kept.
-  var deck = Puzzle.of(:spleenwort).answer
-  target = Target.of(deck) else panic("it has no dead end")
-  deck.put(Card { ..deck.cards[3], bans: [:a] })
+  answer = Puzzle.of(:spleenwort).answer
+  target = target_of(answer)
+  deck = with_card(answer, Card { ..answer.cards[3], bans: [:a] })
   hop = deck.cards[0].hop()
   traced = copy_by(deck.cards[0], deck, target, 5000)
   above = target.spots[..5000].filter(spot => (spot.x - 420.0).abs() < 1.0 and spot.y < 770.0)
   expect above.size > 10 and above.all(spot => traced.has(hop.carry(spot)))
   expect traced.size < 4950
 }
-
-fn target_of(deck: Deck) -> Target { Target.of(deck) else panic("it has no dead end") }
 
 // The page traces this many spots.
 fn tracing(card: Card, deck: Deck, target: Target) -> List<Spot> {
@@ -88,19 +85,11 @@ fn expect_true_tracings(deck: Deck) {
   expect 100 * target.spots.count(spot => inked.covers(spot)) >= 99 * target.spots.size
 }
 
-// Six cards in a ring, each of which bans three.
-fn doily() -> Deck {
-  deck_code.parse(
-    "00082601f4005000b401080d035f012200b402081a035f02c600b4"
-      + "03083401f4039800b4040829008902c600b40508130089012200b4"
-  ) else panic("it's a deck")
-}
-
 test "the cards that drew a plate or a surprise each trace a part of it, and together all of it" {
   set_time_limit(5m)
   surprises = List.filled_by(100, seed => sketch.surprise(seed))
   expect surprises.count(deck => deck.cards.any(card => not card.bans.is_empty())) >= 25
-  for deck in surprises + Plate.all.map(plate => Puzzle.of(plate).answer) + [doily()] {
+  for deck in surprises + Plate.all.map(plate => Puzzle.of(plate).answer) + [decoded(doily_code)] {
     expect_true_tracings(deck)
   }
 }
@@ -108,32 +97,31 @@ test "the cards that drew a plate or a surprise each trace a part of it, and tog
 test "so do overlapping cards with bans, when one is narrowed, mirrored or flat" {
   set_time_limit(2m)
   (width, is_mirrored) = (each(Width.all), each(false, true))
-  var deck = doily()
-  deck.put(Card { ..deck.cards[0], width, is_mirrored })
+  doily = decoded(doily_code)
+  deck = with_card(doily, Card { ..doily.cards[0], width, is_mirrored })
   expect dare.flaw_in(deck) is none
   expect_true_tracings(deck)
 }
 
 test "where copies overlap, a card still spills if its turn is wrong or a ban on it is missing" {
   set_time_limit(2m)
-  target = target_of(doily())
-  for card in doily().cards {
-    var turned = doily()
-    turned.put(Card { ..card, turn: 5 })
+  doily = decoded(doily_code)
+  target = target_of(doily)
+  for card in doily.cards {
+    turned = with_card(doily, Card { ..card, turn: 5 })
     expect not is_on_target(tracing(Card { ..card, turn: 5 }, turned, target), target)
 
     for banned in card.bans {
-      var lax = doily()
-      lax.put(Card { ..card, bans: card.bans.filter(it => it != banned) })
+      lax = with_card(doily, Card { ..card, bans: card.bans.filter(it => it != banned) })
       expect not is_on_target(tracing(lax.cards[Int(banned)], lax, target), target)
     }
   }
 }
 
 test "a deck with a dead end is traced too" {
-  var deck = Puzzle.of(:lace).answer
-  target = target_of(deck)
-  deck.put(Card { ..deck.cards[0], bans: Letter.all[..4] })
+  answer = Puzzle.of(:lace).answer
+  target = target_of(answer)
+  deck = with_card(answer, Card { ..answer.cards[0], bans: Letter.all[..4] })
   spots = tracing(deck.cards[0], deck, target)
   expect spots.size > 8000 and is_on_target(spots, target)
 }

@@ -1,9 +1,8 @@
 import random { Rng }
-import ./deck { Letter, deck_with }
+import ./deck { Letter }
+import ./fixtures { deck_with, decoded, fingerprint, run_of, target_of, triangle_code, with_card }
 import ./hop { Stride }
 import ./plates { Plate }
-import ./puzzle { fingerprint }
-import ./run { run_of }
 import ./sketch
 import ./spot { Coordinate, Pin }
 
@@ -26,8 +25,8 @@ test "a deck that nobody could match is refused, with the reason" {
   expect flaw_in(deck_with([[:a]])) == some(:dead_end)
   expect flaw_in(deck_with([[:b, :c], [:a, :c], [:a, :b]])) == some(:unrepeatable)
 
-  var wide = Puzzle.of(:dragon).answer
-  wide.put(Card { ..wide.cards[0], pin: Pin { x: 0, y: 1000 } })
+  dragon = Puzzle.of(:dragon).answer
+  wide = with_card(dragon, Card { ..dragon.cards[0], pin: Pin { x: 0, y: 1000 } })
   expect flaw_in(wide) == some(:off_the_sheet) and from_link(deck_code.write(wide)) is none
 }
 
@@ -47,7 +46,7 @@ const lucky_codes: List<Text> = [
 
 test "a deck that wins three trials by luck isn't sent, but a link that was sent still opens" {
   code = each(lucky_codes)
-  deck = deck_code.parse(code) else panic("it's a deck")
+  deck = decoded(code)
   expect flaw_in(deck) is not none
   expect from_link(code) == some(deck)
 }
@@ -58,7 +57,7 @@ fn expect_fair_if_sent(decks: [Deck], least_sent: Int) {
   sent = decks.filter(deck => flaw_in(deck) is none)
   expect sent.size >= least_sent
   for deck in sent {
-    target = Target.of(deck) else panic("it has a dead end")
+    target = target_of(deck)
     for seed in 100..120 {
       expect target.judge(run_of(deck, hops_in_a_run, seed: seed)).is_match()
     }
@@ -104,10 +103,9 @@ test "however near the pass mark it comes, a deck that's sent is matched by its 
 }
 
 test "a link can't ask for a turn that the slider skips" {
-  var deck = Puzzle.of(:fern).answer
-  expect from_link(deck_code.write(deck)) == some(deck)
-  deck.put(Card { ..deck.cards[0], turn: 4 })
-  expect from_link(deck_code.write(deck)) is none
+  fern = Puzzle.of(:fern).answer
+  expect from_link(deck_code.write(fern)) == some(fern)
+  expect from_link(deck_code.write(with_card(fern, Card { ..fern.cards[0], turn: 4 }))) is none
 }
 
 test "a friend gets the pins and nothing else" {
@@ -128,10 +126,9 @@ test "a link with widths and mirrors opens whole, and not if it's cut short at a
 
 test "links from before widths keep their pictures, and the codes that they're saved under" {
   first_sketch = "000c0001f4006400b4010c00034e02bc00b4020c00009a02bc00b403020001f401f400c8"
-  triangle = "0008000046037000b401080003a2037000b402080001f4008700b4"
   newer = from_link(first_sketch, size: 4) else panic("it doesn't open")
-  older = from_link(triangle) else panic("it doesn't open")
+  older = from_link(triangle_code) else panic("it doesn't open")
   expect fingerprint(newer) == "80170605.246 79985490.520"
   expect fingerprint(older) == "80169218.018 101313678.613"
-  expect deck_code.write(newer) == first_sketch and deck_code.write(older) == triangle
+  expect deck_code.write(newer) == first_sketch and deck_code.write(older) == triangle_code
 }

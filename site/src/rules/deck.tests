@@ -1,18 +1,6 @@
+import ./fixtures { deck_with }
+
 const middle = Pin { x: 500, y: 500 }
-
-// A deck of cards A, B, C and so on, each with the given bans.
-pub fn deck_with(bans: [List<Letter>]) -> Deck {
-  var cards = List<Card>()
-  for i, banned in bans {
-    cards.push(Card {
-      letter: Letter.all[i],
-      pin: Pin { x: 100 * i, y: 900 - 20 * i * i },
-      bans: banned,
-    })
-  }
-
-  Deck.of(cards) else panic("a deck has one to seven cards")
-}
 
 test "a card is a dead end only if it bans every card, itself included" {
   expect deck_with([[:a, :b], [:a]]).dead_end_letters() == [:a]

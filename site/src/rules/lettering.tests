@@ -1,5 +1,5 @@
 import ./deck { Card, Deck }
-import ./run { run_of }
+import ./fixtures { run_of }
 import ./spot { Pin }
 
 // The letters for the last of this many hops, by a single card that goes half way to its pin.

@@ -1,14 +1,12 @@
+import ./fixtures { fingerprint, run_of, target_of, with_card }
 import ./hop { Width }
-import ./run { run_of }
-import ./verdict { Target, Verdict, hops_in_a_run }
-
-fn target_of(puzzle: Puzzle) -> Target { Target.of(puzzle.answer) else panic("it has a dead end") }
+import ./verdict { Verdict, hops_in_a_run }
 
 test "a plate's answer matches whatever the flea chooses, and what's dealt doesn't" {
   set_time_limit(2m)
   for plate in Plate.all {
     puzzle = Puzzle.of(plate)
-    target = target_of(puzzle)
+    target = target_of(puzzle.answer)
     expect not target.judge(run_of(puzzle.dealt, hops_in_a_run)).is_match()
     for seed in 1..=5 {
       verdict = target.judge(run_of(puzzle.answer, hops_in_a_run, seed: seed))
@@ -49,21 +47,15 @@ fn near_misses(deck: Deck) -> List<Card> {
   cards
 }
 
-fn with_card(deck: Deck, card: Card) -> Deck {
-  var changed = deck
-  changed.put(card)
-  changed
-}
-
 fn verdict_on(plate: Plate, deck: Deck) -> Verdict {
-  target_of(Puzzle.of(plate)).judge(run_of(deck, hops_in_a_run))
+  target_of(Puzzle.of(plate).answer).judge(run_of(deck, hops_in_a_run))
 }
 
 test "a deck that's one notch off isn't a match, unless that only lengthens the spleenwort's stalk" {
   set_time_limit(2m)
   for plate in Plate.all {
     puzzle = Puzzle.of(plate)
-    target = target_of(puzzle)
+    target = target_of(puzzle.answer)
     for card in near_misses(puzzle.answer) {
       verdict = target.judge(run_of(with_card(puzzle.answer, card), hops_in_a_run))
       is_longer_stalk =
@@ -85,7 +77,7 @@ test "every plate is dealt at full width and unmirrored, and the last two with t
 }
 
 test "the coast peaks at 500, 372, and is mostly missed with either mirror off" {
-  peak = target_of(coast()).spots.min_by(spot => spot.y) else panic("it has spots")
+  peak = target_of(coast().answer).spots.min_by(spot => spot.y) else panic("it has spots")
   expect peak.distance(Pin { x: 500, y: 372 }.spot()) < 1.0
   answer = coast().answer
   for card in answer.cards {
@@ -95,22 +87,11 @@ test "the coast peaks at 500, 372, and is mostly missed with either mirror off" 
 }
 
 test "the spleenwort's stalk may be mirrored, but about a tenth of it is bare without one" {
-  var deck = spleenwort().answer
-  deck.put(Card { ..deck.cards[3], is_mirrored: true })
+  answer = spleenwort().answer
+  var deck = with_card(answer, Card { ..answer.cards[3], is_mirrored: true })
   expect verdict_on(:spleenwort, deck).is_match()
   deck.remove(:d)
   expect 850 <= verdict_on(:spleenwort, deck).coverage() <= 920
-}
-
-// Sums that change if any spot of the deck's target moves, or any card is drawn out of turn.
-pub fn fingerprint(deck: Deck) -> Text {
-  var across = 0.0, down = 0.0
-  for i, spot in (Target.of(deck) else panic("it has a dead end")).spots {
-    across += F64(1 + i % 7) * spot.x
-    down += F64(1 + i % 7) * spot.y
-  }
-
-  "{across.to_fixed(3)} {down.to_fixed(3)}"
 }
 
 // These were taken before cards had a width or a mirror.

@@ -1,11 +1,5 @@
-import ./deck { deck_with }
+import ./fixtures { deck_with, run_of }
 import ./spot { Pin }
-
-pub fn run_of(deck: Deck, hops: Size, seed: Int = 1) -> Run {
-  var run = Run.of(deck, seed) else panic("the deck has a dead end")
-  run.hop_until(hops)
-  run
-}
 
 fn times_followed(run: Run, first: Size, second: Size) -> Int {
   var count = 0

@@ -51,7 +51,7 @@ test "a surprise's stalk is upright, and its crown and both its leaves grow from
   for fern in ferns {
     stalk = fern.cards[3]
     foot = stalk.pin.spot()
-    dust = dust_of(fern, 10_000) else panic("it has a dead end")
+    dust = dust_of(fern, 10_000) else panic("the deck has a dead end")
     (top, _) = extent(dust.map(spot => stalk.hop().carry(spot).y))
     expect stalk.width == :flat and stalk.turn == 0 and foot.y - top > 100.0
     for card in fern.cards[..3] {

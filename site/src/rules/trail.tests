@@ -1,7 +1,6 @@
-import ./deck { deck_with }
+import ./fixtures { deck_with, run_of, target_of }
 import ./puzzle { Puzzle }
-import ./run { run_of }
-import ./verdict { Target, warm_up_hops }
+import ./verdict { warm_up_hops }
 
 test "replaying a trail's cards lands on its footprint" {
   run = run_of(Puzzle.of(:fern).answer, 60)
@@ -18,7 +17,7 @@ test "replaying a trail's cards lands on its footprint" {
 test "the fog's worst endings are the four that the lace forbids" {
   puzzle = Puzzle.of(:lace)
   run = run_of(puzzle.dealt, 40_000)
-  verdict = (Target.of(puzzle.answer) else panic("it has no dead end")).judge(run)
+  verdict = target_of(puzzle.answer).judge(run)
   found = suspects(run, verdict.strays, warm_up_hops)
   expect found.size == 16 and found[..4].all(it => it.ending.first == it.ending.second)
   expect found.sum(it => it.strays.size) == verdict.strays.size

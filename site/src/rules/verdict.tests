@@ -1,16 +1,16 @@
 import ./deck { Card, Letter }
-import ./run { run_of }
+import ./fixtures { run_of, target_of }
 import ./spot { Pin }
 
 // Two cards that go half way draw the line between their pins.
-pub fn line(from: Pin, to: Pin) -> Deck {
+fn line(from: Pin, to: Pin) -> Deck {
   Deck.of([Card { letter: :a, pin: from }, Card { letter: :b, pin: to }]) else panic("it's a deck")
 }
 
 fn across(left: Int, right: Int) -> Deck { line(Pin { x: left, y: 100 }, Pin { x: right, y: 100 }) }
 
 fn judged(deck: Deck, wanted: Deck, hops: Size = 5000) -> Verdict {
-  (Target.of(wanted) else panic("it has no dead end")).judge(run_of(deck, hops))
+  target_of(wanted).judge(run_of(deck, hops))
 }
 
 test "the same cards match, though the flea starts far from the picture" {
