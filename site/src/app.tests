@@ -2,6 +2,7 @@ import test_tabs { BoundingBox, BrowserTab, css, open_tab, wait }
 import ./helpers {
   counts_shown, hops_shown, is_inside, laid_out, open_leaf, open_phone, tally_shown,
 }
+import ./rules/fixtures { triangle_code }
 
 with test_tabs
 
@@ -62,7 +63,7 @@ test "the page fits a phone, and the sheet stays put when the verdict comes" {
 
 // Opens a dare, which makes the shelf its longest, and lays out seven cards.
 fn open_crowded(width: Int, height: Int) -> BrowserTab {
-  tab = open_tab("/?dare=0008000046037000b401080003a2037000b402080001f4008700b4")
+  tab = open_tab("/?dare={triangle_code}")
   tab.resize(width, height)
   for _ in 0..4 { tab.click("Add a card") }
   expect tab.count(css(".stamp")) == 11 and tab.count(css(".face")) == 7

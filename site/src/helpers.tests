@@ -1,4 +1,4 @@
-// Ways to read the page back, which all the page tests share.
+// Ways to work the page and read it back, which all the page tests share.
 import test_tabs { BoundingBox, BrowserTab, TestColor, css, open_blank_tab }
 
 pub fn number_in(text: Str) -> Int {
@@ -40,6 +40,19 @@ pub fn pin_place(tab: BrowserTab, letter: Str) -> Text {
   tab.attribute("Pin {letter}", "transform") else panic("the pin has no place")
 }
 
+// The numbers in an element's transform, such as "translate(30 400) rotate(180)".
+pub fn transform_of(tab: BrowserTab, selector: Str) -> List<F64> {
+  transform = tab.attribute(css(selector), "transform") else panic("{selector} has no transform")
+  transform.replace("(", " ").replace(")", " ").words().list().filter_map(word => word.to_float())
+}
+
+// Where the flea is, to a thousandth of a unit. On the paper, that's its last footprint.
+pub fn flea_place(tab: BrowserTab) -> (F64, F64) {
+  [x, y] = transform_of(tab, ".flea").map(number => (1000.0 * number).round() / 1000.0)
+    else panic("the flea's place isn't two numbers")
+  (x, y)
+}
+
 // All that can be changed about the cards.
 pub fn laid_out(tab: BrowserTab) -> List<Text> {
   cards_shown(tab) + tab.texts(css(".pin")).map(letter => pin_place(tab, letter))
@@ -74,9 +87,19 @@ pub fn inks_near(tab: BrowserTab, canvas: Str, x: F64, y: F64) -> List<TestColor
   inks
 }
 
-// Whether any of them is this color, give or take the rounding at a dot's soft edge.
-pub fn has_ink(inks: [TestColor], r: Int, g: Int, b: Int) -> Bool {
-  inks.any(ink => (ink.r - r).abs() + (ink.g - g).abs() + (ink.b - b).abs() < 15)
+// These are written out, so that they check the page's own colors.
+pub table Ink | r: Int | g: Int | b: Int {
+  card_a      | 36     | 73     | 155
+  card_b      | 29     | 122    | 77
+  card_c      | 168    | 100    | 0
+  black       | 43     | 38     | 34
+  stray_red   | 208    | 33     | 28
+  gap_yellow  | 248    | 220    | 115
+}
+
+// Whether any of the colors is this ink, give or take the rounding at a dot's soft edge.
+pub fn has_ink(colors: [TestColor], ink: Ink) -> Bool {
+  colors.any(it => (it.r - ink.r).abs() + (it.g - ink.g).abs() + (it.b - ink.b).abs() < 15)
 }
 
 pub fn mend_triangle(tab: BrowserTab) {
@@ -100,13 +123,23 @@ pub fn grow_spleenwort(tab: BrowserTab) {
 
 pub fn open_leaf(tab: BrowserTab, title: Str) { tab.click(css(".name", text: title)) }
 
-pub fn open_phone() -> BrowserTab {
+// Opens the page in a browser that has this progress saved.
+pub fn open_with_save(saved: Str) -> BrowserTab {
   tab = open_blank_tab()
-  tab.add_touch_screen()
-  tab.resize(390, 750)
+  tab.store(:local, "flea-progress", saved)
   tab.visit("/")
   tab
 }
+
+pub fn open_touch_screen(width: Int, height: Int) -> BrowserTab {
+  tab = open_blank_tab()
+  tab.add_touch_screen()
+  tab.resize(width, height)
+  tab.visit("/")
+  tab
+}
+
+pub fn open_phone() -> BrowserTab { open_touch_screen(390, 750) }
 
 // Swipes 180 pixels straight up from a point of an element, and checks that the page scrolls.
 pub fn swipe_up(tab: BrowserTab, target: Str, x: F64, y: F64) {

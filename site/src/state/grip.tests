@@ -1,5 +1,5 @@
-import test_tabs { BrowserTab, css, open_blank_tab, open_tab }
-import ../helpers { hops_shown, laid_out, open_card, pin_place }
+import test_tabs { BrowserTab, css, open_tab }
+import ../helpers { hops_shown, laid_out, open_card, open_phone, pin_place }
 
 with test_tabs
 
@@ -93,10 +93,8 @@ fn press_pin(tab: BrowserTab, pointer: Pointer, path: [(F64, F64)]) {
 test "on any screen, a press is a tap until it's 5 pixels from where it began, and then a drag" {
   set_time_limit(3m)
   (pointer, width) = (each(Pointer.all), each(390, 1280))
-  tab = open_blank_tab()
-  if pointer == :finger { tab.add_touch_screen() }
+  tab = if pointer == :finger { open_phone() } else { open_tab("/") }
   tab.resize(width, 1400)
-  tab.visit("/")
 
   // This is within reach of the peg at (70, 880), so the least drag would move it.
   for _ in 0..2 { tab.press_in("Pin A", "up") }

@@ -1,8 +1,9 @@
 import test_tabs { BrowserTab, css, open_tab, role, wait }
 import ../helpers {
-  counts_shown, grow_spleenwort, has_ink, hops_shown, inks_near, laid_out, mend_triangle, open_card,
-  open_leaf, sheet, tally_shown, toggle_bans, toggle_mirror,
+  counts_shown, flea_place, grow_spleenwort, has_ink, hops_shown, inks_near, laid_out,
+  mend_triangle, open_card, open_leaf, sheet, tally_shown, toggle_bans, toggle_mirror,
 }
+import ../rules/fixtures { triangle_code }
 
 with test_tabs
 
@@ -30,20 +31,6 @@ test "a run in which nothing is picked goes as it always did" {
   }
 }
 
-// Where the flea is, to a thousandth of a unit. On the paper, that's its last footprint.
-fn flea_place(tab: BrowserTab) -> (F64, F64) {
-  transform = tab.attribute(css(".flea"), "transform") else panic("the flea has no place")
-  [x, y] = transform
-      .replace("(", " ")
-      .replace(")", " ")
-      .words()
-      .list()
-      .filter_map(word => word.to_float())
-      .map(number => (1000.0 * number).round() / 1000.0)
-    else panic("it's {transform}")
-  (x, y)
-}
-
 // Picks each card and lets its hop land. Returns the footprints.
 fn play(tab: BrowserTab, letters: [Str]) -> List<(F64, F64)> {
   letters.map(letter => {
@@ -65,9 +52,9 @@ test "each pick is one hop with that card, and isn't an edit" {
   expect tally(tab) == "1 + 1 + 2 = 4 hops" and counts_shown(tab) == [1, 1, 2]
   expect tab.is_visible("Carry on") and tab.is_visible("Card A") and tab.is_disabled("Undo")
   expect laid_out(tab) == before
-  expect has_ink(inks_near(tab, "#dust", 255.0, 750.0), 36, 73, 155)
-  expect has_ink(inks_near(tab, "#dust", 592.5, 815.0), 29, 122, 77)
-  expect has_ink(inks_near(tab, "#dust", 748.125, 428.75), 168, 100, 0)
+  expect has_ink(inks_near(tab, "#dust", 255.0, 750.0), :card_a)
+  expect has_ink(inks_near(tab, "#dust", 592.5, 815.0), :card_b)
+  expect has_ink(inks_near(tab, "#dust", 748.125, 428.75), :card_c)
 }
 
 test "a picked hop takes half a second, as One hop does" {
@@ -277,7 +264,7 @@ test "a key that's held to the end stops at 40,000 hops, and the run is judged" 
 }
 
 test "on a dare with seven cards, each key plays its own card" {
-  tab = open_tab("/?dare=0008000046037000b401080003a2037000b402080001f4008700b4")
+  tab = open_tab("/?dare={triangle_code}")
   for _ in 0..4 { tab.click("Add a card") }
   for at, key in ["a", "b", "c", "d", "e", "f", "g"] {
     for _ in 0..=at { tab.press(key) }

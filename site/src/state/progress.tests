@@ -1,6 +1,9 @@
 import random
-import test_tabs { BrowserTab, css, open_blank_tab, open_tab }
-import ../helpers { cards_shown, laid_out, mend_triangle, open_card, open_leaf, pin_place }
+import test_tabs { BrowserTab, css, open_tab }
+import ../helpers {
+  cards_shown, laid_out, mend_triangle, open_card, open_leaf, open_with_save, pin_place, sheet,
+}
+import ../rules/fixtures { triangle_code }
 
 with test_tabs
 
@@ -46,14 +49,9 @@ test "Undo and Redo in either tab go to the latest change, whichever tab made it
 }
 
 test "what was saved before there were steps opens with none, and Undo goes back to it" {
-  tab = open_blank_tab()
-  tab.store(
-    :local,
-    "flea-progress",
-    `{"open":"lace","decks":{"lace":"0008000046037000d701080003a2037000b4"},"matched":["fern"]}`,
+  tab = open_with_save(
+    `{"open":"lace","decks":{"lace":"0008000046037000d701080003a2037000b4"},"matched":["fern"]}`
   )
-
-  tab.visit("/")
   expect tab.is_visible("The Lace") and turns(tab) == ["35° clockwise", "no turn"]
   expect tab.is_disabled("Undo") and tab.is_disabled("Redo") and tab.is_visible(", matched")
   tab.click("Start over")
@@ -72,9 +70,7 @@ const saved_before_widths = """
   """
 
 test "cards and steps that were saved before there were widths open as they did" {
-  tab = open_blank_tab()
-  tab.store(:local, "flea-progress", saved_before_widths)
-  tab.visit("/")
+  tab = open_with_save(saved_before_widths)
   expect cards_shown(tab)[0] == "Card A: 1/2 of the way, 35° clockwise"
   expect tab.value("Width") == "4" and not tab.is_checked("Mirror")
   for (button, turn) in [
@@ -205,10 +201,8 @@ test "Undo and Redo go on working while nothing can be saved" {
 }
 
 test "saved steps that can't be read are forgotten, and new ones work" {
-  tab = open_blank_tab()
   damaged = `{"decks":{"triangle":"00"},"histories":{"triangle":{"past":["zz"],"start":"00"}}}`
-  tab.store(:local, "flea-progress", damaged)
-  tab.visit("/")
+  tab = open_with_save(damaged)
   dealt = laid_out(tab)
   tab.type("Turn", "35")
   tab.click("Undo")
@@ -230,7 +224,7 @@ type Gesture = pin | slider | arrow
 // Takes a gesture on card A a little further. It begins at stage 0, and ends at stage 3.
 fn go_on(tab: BrowserTab, gesture: Gesture, stage: Int) {
   match gesture {
-    :pin => tab.point_at(css(".sheet > svg"), 500.0 + 50.0 * F64(stage), 60.0)
+    :pin => tab.point_at(sheet(), 500.0 + 50.0 * F64(stage), 60.0)
     :slider => tab.point_at("Turn", 20.0 + 30.0 * F64(stage), 10.0)
     :arrow => if stage == 0 { tab.focus("Pin A") } else { tab.key_repeat("down") }
   }
@@ -281,7 +275,7 @@ test "a match and a gesture in another window are both kept whole, whichever is 
 // The Triangle was matched. Then the Sketchbook's card A was turned, and its pin was moved down.
 const saved_with_its_seals = """
   \{"open":"sketchbook","decks":\{
-  "triangle":"0008000046037000b401080003a2037000b402080001f4008700b4",
+  "triangle":"{triangle_code}",
   "sketchbook":"000c0001f4009600d7010c00034e02bc00b4020c00009a02bc00b403020001f401f400c8"},
   "histories":\{"triangle":\{"past":[],
   "start":"0008000046037000b401080003a2037000b40208000320012c00b4","future":[]},"sketchbook":\{
@@ -293,9 +287,7 @@ const saved_with_its_seals = """
 test "a save that has its seals beside its cards keeps them, and its cards and its steps" {
   fresh = open_tab("/", browser: "fresh")
   open_leaf(fresh, "Sketchbook")
-  tab = open_blank_tab()
-  tab.store(:local, "flea-progress", saved_with_its_seals)
-  tab.visit("/")
+  tab = open_with_save(saved_with_its_seals)
   expect sealed(tab) == ["Triangle"]
   expect pin_place(tab, "A") == "translate(500 150)" and turns(tab)[0] == "35° clockwise"
   for _ in 0..2 { tab.click("Undo") }

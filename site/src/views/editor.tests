@@ -1,7 +1,7 @@
 import test_tabs { BrowserTab, css, open_tab, wait }
 import ../helpers {
-  cards_shown, counts_shown, hops_shown, open_card, open_leaf, open_phone, pin_place, set_width,
-  sheet, swipe_up, toggle_bans, toggle_mirror,
+  cards_shown, counts_shown, flea_place, hops_shown, open_card, open_leaf, open_phone, pin_place,
+  set_width, sheet, swipe_up, toggle_bans, toggle_mirror,
 }
 
 with test_tabs
@@ -29,13 +29,11 @@ test "the width and the mirror are told after the turn and before the bans, unle
 }
 
 // Makes one hop on a swept sheet, and returns where the flea lands.
-fn first_landing(tab: BrowserTab) -> List<F64> {
+fn first_landing(tab: BrowserTab) -> (F64, F64) {
   tab.click("One hop")
   wait(1s)
   expect counts_shown(tab) == [1]
-  transform = tab.attribute(css(".flea"), "transform") else panic("the flea has no place")
-  numbers = transform.replace("translate(", "").replace(")", "").words().list()
-  numbers.filter_map(number => number.to_float()?.round())
+  flea_place(tab)
 }
 
 test "a narrowed, mirrored and turned hop is one hop, and lands where its card says" {
@@ -47,17 +45,17 @@ test "a narrowed, mirrored and turned hop is one hop, and lands where its card s
   tab.type("Width", "2")
   tab.click("Mirror")
   expect cards_shown(tab) == ["Card D: 1/2 of the way, 90° clockwise, 1/2 width, mirrored"]
-  expect first_landing(tab) == [440.0, 515.0]
+  expect first_landing(tab) == (440.0, 515.0)
   tab.click("Mirror")
-  expect first_landing(tab) == [440.0, 485.0]
+  expect first_landing(tab) == (440.0, 485.0)
   tab.type("Width", "0")
   for _ in 0..2 {
-    expect first_landing(tab) == [440.0, 500.0]
+    expect first_landing(tab) == (440.0, 500.0)
     tab.click("Mirror")
   }
 
   tab.type("Width", "4")
-  expect first_landing(tab) == [440.0, 470.0]
+  expect first_landing(tab) == (440.0, 470.0)
 }
 
 test "a narrow card is played less, and a flat one is still played" {

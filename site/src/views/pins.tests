@@ -1,5 +1,7 @@
-import test_tabs { css, open_blank_tab, open_tab }
-import ../helpers { drag_pin, hops_shown, open_card, open_leaf, pin_place, sheet }
+import test_tabs { css, open_tab }
+import ../helpers {
+  drag_pin, hops_shown, open_card, open_leaf, open_touch_screen, pin_place, sheet,
+}
 
 with test_tabs
 
@@ -48,9 +50,7 @@ test "the arrow keys move a pin off a peg, and onto another" {
 }
 
 test "a second finger doesn't disturb a drag, and an interrupted touch lets go" {
-  tab = open_blank_tab()
-  tab.add_touch_screen()
-  tab.visit("/")
+  tab = open_touch_screen(1280, 800)
   tab.finger_down(sheet(), 800.0, 260.0)
   tab.finger_down(sheet(), 70.0, 840.0, finger: 2)
   tab.finger_move(sheet(), 170.0, 700.0, finger: 2)

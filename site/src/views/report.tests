@@ -34,9 +34,9 @@ test "the right cards match, and each third of the triangle is in its card's ink
   expect tab.has_text(css(".verdict"), "Matched") and tab.count(css(".score.passed")) == 2
   expect tab.texts(css(".report [role=status]")) == ["The dust matches the target."]
   expect tab.has_text(css(".moral"), "Sierpiński") and not tab.is_visible("Next stray")
-  expect has_ink(inks_near(tab, "#dust", 90.0, 871.0), 36, 73, 155)
-  expect has_ink(inks_near(tab, "#dust", 910.0, 871.0), 29, 122, 77)
-  expect has_ink(inks_near(tab, "#dust", 500.0, 160.0), 168, 100, 0)
+  expect has_ink(inks_near(tab, "#dust", 90.0, 871.0), :card_a)
+  expect has_ink(inks_near(tab, "#dust", 910.0, 871.0), :card_b)
+  expect has_ink(inks_near(tab, "#dust", 500.0, 160.0), :card_c)
 }
 
 test "too few cards leave yellow gaps and no strays" {
@@ -53,8 +53,8 @@ test "too few cards leave yellow gaps and no strays" {
   expect tab.has_text(css(".verdict"), "Try again") and tab.count(css(".seal, .moral")) == 0
   expect tab.has_text(css(".report [role=status]"), "No match.")
   expect tab.has_text(css(".report [role=status]"), "of the target is covered")
-  expect has_ink(inks_near(tab, "#dust", 500.0, 160.0), 248, 220, 115)
-  expect has_ink(inks_near(tab, "#dust", 500.0, 880.0), 43, 38, 34)
+  expect has_ink(inks_near(tab, "#dust", 500.0, 160.0), :gap_yellow)
+  expect has_ink(inks_near(tab, "#dust", 500.0, 880.0), :black)
 }
 
 type Miss = gaps | strays | both
@@ -86,7 +86,7 @@ test "strays are red, are counted, and name the card that made them" {
   run_with_a_fourth_card(tab)
   strays = number_in(tab.texts(css(".key b"))[0])
   expect scores(tab)[0] == F64(1000 * (39_960 - strays) / 39_960) / 10.0
-  expect has_ink(inks_near(tab, "#dust", 500.0, 694.0), 208, 33, 28)
+  expect has_ink(inks_near(tab, "#dust", 500.0, 694.0), :stray_red)
 
   // F's copy is in the hole, apart from its three corners, which touch the hole's edges.
   expect tab.texts(css(".pair")).sorted() == ["A then F", "B then F", "C then F", "F then F"]
@@ -119,10 +119,10 @@ test "accusing an ending picks out its strays, until it's pressed again" {
   }
 
   // These are the right and left feet of F's copy, which come after B and after A.
-  expect seen.size == 3 and has_ink(inks_near(tab, "#dust", 590.0, 692.0), 208, 33, 28)
-  expect not has_ink(inks_near(tab, "#dust", 410.0, 692.0), 208, 33, 28)
+  expect seen.size == 3 and has_ink(inks_near(tab, "#dust", 590.0, 692.0), :stray_red)
+  expect not has_ink(inks_near(tab, "#dust", 410.0, 692.0), :stray_red)
   tab.click(css(".pair", text: "B then F"))
-  expect has_ink(inks_near(tab, "#dust", 410.0, 692.0), 208, 33, 28)
+  expect has_ink(inks_near(tab, "#dust", 410.0, 692.0), :stray_red)
 }
 
 test "pointing at a footprint spells out its place, and a click keeps it" {

@@ -1,5 +1,5 @@
 import test_tabs { BrowserTab, css, open_tab }
-import ../helpers { open_leaf, sheet }
+import ../helpers { flea_place, open_leaf, sheet, transform_of }
 
 with test_tabs
 
@@ -37,12 +37,6 @@ test "every stray names four cards, and has an arrow and a note just when it's o
   }
 
   expect seen.size == 2
-}
-
-// The numbers in an element's transform, such as "translate(30 400) rotate(180)".
-fn transform_of(tab: BrowserTab, selector: Str) -> List<F64> {
-  transform = tab.attribute(css(selector), "transform") else panic("{selector} has no transform")
-  transform.replace("(", " ").replace(")", " ").words().list().filter_map(word => word.to_float())
 }
 
 test "on every side, the arrow is just inside the nearest edge and points at the footprint" {
@@ -132,7 +126,7 @@ test "on the Coast, where a trail's hops lie along one line, its letters and its
     expect_marks_on_top(tab)
   }
 
-  [x, y] = transform_of(tab, ".flea") else panic("the flea has a place")
+  (x, y) = flea_place(tab)
   tab.point_at(sheet(), x, y)
   (across, down) = footprint_shown(tab)
   expect (across - x).hypot(down - y) <= 6.0

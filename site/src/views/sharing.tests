@@ -3,17 +3,26 @@ import ../helpers {
   cards_shown, mend_triangle, open_card, open_leaf, pin_place, set_width, toggle_bans,
   toggle_mirror,
 }
+import ../rules/fixtures { triangle_code }
 
 with test_tabs
+
+fn query_in(link: Str) -> Text { link.cut('?').1 else panic("{link} has no query") }
+
+// Dares a friend to match the open sketch, and returns what follows the "?" in the link.
+fn send_dare(sender: BrowserTab) -> Text {
+  sender.click("Dare a friend to match it")
+  query_in(sender.copied() else panic("no link was copied"))
+}
+
+fn open_as_friend(query: Str) -> BrowserTab { open_tab("/?{query}", browser: "friend") }
 
 test "a dare's link gives a friend a puzzle that the sender's cards solve" {
   sender = open_tab("/")
   open_leaf(sender, "Sketchbook")
   sender.press_in("Pin A", "shift+down")
-  sender.click("Dare a friend to match it")
-  (_, query) = (sender.copied() else "").cut('?')
 
-  friend = open_tab("/?{query else ""}", browser: "friend")
+  friend = open_as_friend(send_dare(sender))
   expect friend.is_visible("The Dare") and pin_place(friend, "A") == "translate(500 150)"
   expect cards_shown(friend).all(card => card.ends_with("1/2 of the way, no turn"))
   friend.click("Skip to the end")
@@ -47,7 +56,7 @@ test "if the clipboard refuses, the same link is shown, and opens the dare"
   expect Copier.put.calls.map(call => call.args.text) == [link]
   expect sender.count(css(".toast")) == 0
 
-  friend = open_tab("/?{link.cut('?').1 else ""}", browser: "friend")
+  friend = open_as_friend(query_in(link))
   expect friend.is_visible("The Dare") and friend.count(css(".pin")) == 4
   for letter in ["A", "B", "C", "D"] {
     expect pin_place(friend, letter) == pin_place(sender, letter)
@@ -102,10 +111,8 @@ test "a dare carries a mirror and a width, and the friend has to find both" {
   sender.click("Same hop for all")
   toggle_mirror(sender, "A")
   set_width(sender, "B", 2)
-  sender.click("Dare a friend to match it")
-  (_, query) = (sender.copied() else panic("no link was copied")).cut('?')
 
-  friend = open_tab("/?{query else ""}", browser: "friend")
+  friend = open_as_friend(send_dare(sender))
   expect cards_shown(friend) == ["A", "B", "C"].map(it => "Card {it}: 1/2 of the way, no turn")
   friend.click("Hint")
   expect friend.has_text(css("details"), "Card A: 1/2 of the way, no turn, mirrored.")
@@ -136,8 +143,7 @@ test "a broken link says so, and opens the first plate" {
 fn query_of_a_dare() -> Text {
   sender = open_tab("/", browser: "sender")
   open_leaf(sender, "Sketchbook")
-  sender.click("Dare a friend to match it")
-  (sender.copied() else panic("no link was copied")).cut('?').1 else panic("it has no query")
+  send_dare(sender)
 }
 
 test "a link that has lost its last card says so" {
@@ -162,7 +168,7 @@ test "wherever its cards are cut short, a link says so and opens no puzzle" {
 }
 
 test "an older link, which doesn't say how many cards it has, still opens" {
-  tab = open_tab("/?dare=0008000046037000b401080003a2037000b402080001f4008700b4")
+  tab = open_tab("/?dare={triangle_code}")
   expect tab.is_visible("The Dare") and cards_shown(tab).size == 3
 }
 

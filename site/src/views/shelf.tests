@@ -1,7 +1,7 @@
-import test_tabs { css, open_blank_tab, open_tab, wait }
+import test_tabs { css, open_tab, wait }
 import ../helpers {
   cards_shown, counts_shown, grow_spleenwort, inks_near, mend_triangle, open_card, open_leaf,
-  pin_place, toggle_bans,
+  open_with_save, pin_place, toggle_bans,
 }
 
 with test_tabs
@@ -148,8 +148,6 @@ test "cards that couldn't be saved stay on show when another tab saves" {
 }
 
 test "saved cards that can't be read are dealt afresh" {
-  tab = open_blank_tab()
-  tab.store(:local, "flea-progress", `{"open":"moth","decks":{"triangle":"00ff"},"matched":[]}`)
-  tab.visit("/")
+  tab = open_with_save(`{"open":"moth","decks":{"triangle":"00ff"},"matched":[]}`)
   expect tab.is_visible("The Triangle") and pin_place(tab, "C") == "translate(800 300)"
 }

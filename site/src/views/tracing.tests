@@ -2,6 +2,7 @@ import test_tabs { css, open_tab }
 import ../helpers {
   grow_spleenwort, has_ink, inks_near, open_card, open_leaf, set_width, toggle_bans, toggle_mirror,
 }
+import ../rules/fixtures { doily_code }
 
 with test_tabs
 
@@ -9,10 +10,10 @@ test "the tracing shows the open card's copy of the target, in its ink" {
   tab = open_tab("/")
 
   // Card A's copy is the triangle's bottom left third, and card B's is the bottom right.
-  expect has_ink(inks_near(tab, "#tracing", 90.0, 871.0), 36, 73, 155)
+  expect has_ink(inks_near(tab, "#tracing", 90.0, 871.0), :card_a)
   expect inks_near(tab, "#tracing", 910.0, 871.0) == []
   open_card(tab, "B")
-  expect has_ink(inks_near(tab, "#tracing", 910.0, 871.0), 29, 122, 77)
+  expect has_ink(inks_near(tab, "#tracing", 910.0, 871.0), :card_b)
   expect inks_near(tab, "#tracing", 90.0, 871.0) == []
 }
 
@@ -62,12 +63,9 @@ test "once the flea has started, the caption says when the tracing comes back" {
   expect tab.is_visible("The flea is waiting, with ink on its feet.")
 }
 
-const doily = "00082601f4005000b401080d035f012200b402081a035f02c600b4"
-  + "03083401f4039800b4040829008902c600b40508130089012200b4"
-
 test "on a dare whose copies overlap, the right cards' tracing has no branch off the target" {
   set_time_limit(2m)
-  tab = open_tab("/?cards=6&dare={doily}")
+  tab = open_tab("/?cards=6&dare={doily_code}")
   for (card, banned) in [
     ("A", "B C F"), ("B", "A C D"), ("C", "B D E"), ("D", "C E F"), ("E", "A D F"), ("F", "A B E"),
   ] {
