@@ -13,7 +13,15 @@ pub fn tally_shown(tab: BrowserTab) -> List<Int> { tab.texts(css(".tally span"))
 // Each card as it's read to someone who can't see it.
 pub fn cards_shown(tab: BrowserTab) -> List<Text> { tab.texts(css(".face .sr-only")) }
 
+// The turns of the first two cards.
+pub fn turns(tab: BrowserTab) -> List<Text> {
+  cards_shown(tab)[..2].map(card => card.cut_text("of the way, ").1 else panic("it's {card}"))
+}
+
 pub fn counts_shown(tab: BrowserTab) -> List<Int> { tab.texts(css(".face .count")).map(number_in) }
+
+// The names on the shelf that have a seal.
+pub fn sealed(tab: BrowserTab) -> List<Text> { tab.texts(css("[role=tab]:has(.seal) .name")) }
 
 pub fn open_card(tab: BrowserTab, letter: Str) { tab.click(css("#card-{letter.lower_ascii()}")) }
 

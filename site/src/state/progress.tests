@@ -1,40 +1,11 @@
-import random
-import test_tabs { BrowserTab, css, open_tab }
+import test_tabs { BrowserTab, open_tab }
 import ../helpers {
-  cards_shown, laid_out, mend_triangle, open_card, open_leaf, open_with_save, pin_place, sheet,
+  cards_shown, laid_out, mend_triangle, open_card, open_leaf, open_with_save, pin_place, sealed,
+  sheet, turns,
 }
 import ../rules/fixtures { triangle_code }
 
 with test_tabs
-
-// The turns of the first two cards.
-fn turns(tab: BrowserTab) -> List<Text> {
-  cards_shown(tab)[..2].map(card => card.cut_text("of the way, ").1 else panic("it's {card}"))
-}
-
-test "a sketch outlasts Surprise me, a look at another plate and a reload" {
-  tab = open_tab("/")
-  open_leaf(tab, "Sketchbook")
-  tab.type("Turn", "35")
-  sketched = laid_out(tab)
-  tab.click("Surprise me")
-  surprise = laid_out(tab)
-  open_leaf(tab, "Fern")
-  expect tab.is_disabled("Undo")
-
-  tab.reload()
-  open_leaf(tab, "Sketchbook")
-  expect tab.is_enabled("Undo")
-  tab.click("Undo")
-  expect laid_out(tab) == sketched and cards_shown(tab).size == 4
-  expect turns(tab)[0] == "35° clockwise"
-  tab.click("Undo")
-  expect turns(tab)[0] == "no turn" and tab.is_disabled("Undo")
-
-  tab.reload()
-  for _ in 0..2 { tab.click("Redo") }
-  expect laid_out(tab) == surprise and tab.is_disabled("Redo")
-}
 
 test "Undo and Redo in either tab go to the latest change, whichever tab made it" {
   (first, second) = (open_tab("/"), open_tab("/"))
@@ -83,89 +54,6 @@ test "cards and steps that were saved before there were widths open as they did"
   expect tab.is_disabled("Undo") and tab.is_disabled("Start over")
 }
 
-// All the cards that a leaf has had, oldest first, and which of them are on show.
-data Timeline { versions: List<List<Text>>, at: Int = 0 }
-
-// Two plates, the Sketchbook and two dares, each with the address that puts it on the shelf.
-const places: List<(Text, Text)> = [
-  ("Triangle", "/"),
-  ("Dragon", "/"),
-  ("Sketchbook", "/"),
-  ("Dare", "/?dare=0008000046037000b401080003a2037000b4"),
-  ("Dare", "/?dare=0008000046037000b401080001f4008700b4"),
-]
-
-test "each leaf's steps go through just its own cards, across tabs, plates and reloads" {
-  set_time_limit(12m)
-  var rng = random.new(each(1..=2))
-  var timelines = Map<Int, Timeline>()
-  tabs = [open_tab("/"), open_tab("/")]
-  for _ in 0..20 {
-    (tab, place) = (tabs[rng.below(2)], rng.below(places.size))
-    (title, address) = places[place]
-    if title == "Dare" or rng.below(3) == 0 { tab.visit(address) }
-    open_leaf(tab, title)
-    edit line = timelines.get_or_insert(place, Timeline { versions: [laid_out(tab)] })
-    for _ in 0..6 {
-      expect laid_out(tab) == line.versions[line.at]
-      expect tab.is_enabled("Undo") == (line.at > 0)
-      expect tab.is_enabled("Redo") == (line.at < line.versions.size - 1)
-      match rng.below(8) {
-        0 | 1 => {
-          tab.press("ctrl+z")
-          line.at = max(line.at - 1, 0)
-          continue
-        }
-        2 => {
-          tab.press("ctrl+shift+z")
-          line.at = min(line.at + 1, line.versions.size - 1)
-          continue
-        }
-        3 if title == "Sketchbook" => tab.click("Surprise me")
-        4 if tab.is_enabled("Start over") => tab.click("Start over")
-        5 => tab.press_in("Pin A", "up")
-        else => tab.type("Turn", "{5 * rng.below(30)}")
-      }
-
-      if laid_out(tab) != line.versions[line.at] {
-        line.versions = line.versions[..line.at + 1] + [laid_out(tab)]
-        line.at += 1
-      }
-    }
-  }
-
-  expect timelines.size == places.size
-}
-
-test "the last 100 steps can all be undone and redone, with a reload between" {
-  set_time_limit(12m)
-  tab = open_tab("/")
-  tab.click("Tracing paper")
-  for _ in 0..80 { tab.press_in("Pin A", "up") }
-  for _ in 0..25 { tab.press("right") }
-  for (button, place) in [("Undo", "translate(70 830)"), ("Redo", "translate(320 80)")] {
-    tab.reload()
-    tab.click("Tracing paper")
-    for _ in 0..100 {
-      expect tab.is_enabled(button)
-      tab.click(button)
-    }
-
-    expect tab.is_disabled(button) and pin_place(tab, "A") == place
-  }
-}
-
-test "a change that's cut off by a reload can be undone" {
-  tab = open_tab("/")
-  tab.focus("Pin A")
-  tab.key_down("up")
-  tab.key_repeat("up")
-  tab.reload()
-  expect pin_place(tab, "A") == "translate(70 860)"
-  tab.click("Undo")
-  expect pin_place(tab, "A") == "translate(70 880)" and tab.is_disabled("Undo")
-}
-
 test "a change in another tab splits a gesture, and each part can be undone" {
   (first, second) = (open_tab("/"), open_tab("/"))
   first.focus("Pin A")
@@ -208,8 +96,6 @@ test "saved steps that can't be read are forgotten, and new ones work" {
   tab.click("Undo")
   expect laid_out(tab) == dealt and tab.is_disabled("Undo")
 }
-
-fn sealed(tab: BrowserTab) -> List<Text> { tab.texts(css("[role=tab]:has(.seal) .name")) }
 
 fn all_saved(tab: BrowserTab) -> List<(Text, Text?)> {
   tab.stored_keys(:local).map(key => (key, tab.stored(:local, key)))

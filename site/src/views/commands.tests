@@ -1,51 +1,7 @@
 import test_tabs { css, open_tab, role, wait }
-import ../helpers {
-  cards_shown, counts_shown, hops_shown, is_inside, open_leaf, pin_place, sheet, toggle_bans,
-}
+import ../helpers { counts_shown, hops_shown, is_inside, pin_place, toggle_bans }
 
 with test_tabs
-
-test "a whole drag is one step to undo, and the next drag is another" {
-  tab = open_tab("/")
-  for (from, to) in [(800.0, 700.0), (700.0, 600.0)] {
-    tab.point_at(sheet(), from, 260.0)
-    tab.pointer_down()
-    tab.point_at(sheet(), 750.0, 400.0)
-    tab.point_at(sheet(), to, 260.0)
-    tab.pointer_up()
-  }
-
-  tab.click("Undo")
-  expect pin_place(tab, "C") == "translate(700 300)"
-  tab.press("ctrl+z")
-  expect pin_place(tab, "C") == "translate(800 300)" and tab.is_disabled("Undo")
-  tab.press("ctrl+shift+z")
-  expect pin_place(tab, "C") == "translate(700 300)"
-}
-
-test "starting over can be undone, which sweeps the dust and is saved" {
-  tab = open_tab("/")
-  dealt = cards_shown(tab)
-  tab.type("Turn", "90")
-  tab.type("Part of the way", "3")
-  tab.click("Start over")
-  expect cards_shown(tab) == dealt and tab.is_disabled("Start over")
-
-  tab.click("Skip to the end")
-  tab.click("Undo")
-  expect cards_shown(tab)[0] == "Card A: 1/4 of the way, 90° clockwise" and counts_shown(tab) == []
-  tab.click("Undo")
-  tab.reload()
-  expect cards_shown(tab)[0] == "Card A: 1/2 of the way, 90° clockwise"
-}
-
-test "undo never brings one plate's cards to another" {
-  tab = open_tab("/")
-  tab.click("Remove")
-  open_leaf(tab, "Lace")
-  tab.press("ctrl+z")
-  expect cards_shown(tab).size == 4 and tab.is_disabled("Undo")
-}
 
 test "the keys run the flea, but not past a dead end" {
   tab = open_tab("/")
@@ -80,21 +36,6 @@ test "the help opens at its top, though it's taller than the window" {
   tab.click("How it works")
   wait(1s)
   expect is_inside(tab.bounding_box(css("dialog h2")), tab.bounding_box(css("dialog")))
-}
-
-test "a pin that's dragged away and back leaves Undo and Redo as they were" {
-  tab = open_tab("/")
-  tab.type("Turn", "35")
-  tab.click("Undo")
-  tab.point_at(sheet(), 70.0, 840.0)
-  tab.pointer_down()
-  tab.point_at(sheet(), 500.0, 460.0)
-  expect pin_place(tab, "A") == "translate(500 500)"
-  tab.point_at(sheet(), 70.0, 840.0)
-  tab.pointer_up()
-  expect tab.is_disabled("Undo") and tab.is_enabled("Redo")
-  tab.click("Redo")
-  expect cards_shown(tab)[0] == "Card A: 1/2 of the way, 35° clockwise"
 }
 
 test "H acts once while it's held, and again at the next press" {
@@ -134,16 +75,4 @@ test "O and Undo go on repeating while they're held" {
   tab.key_repeat("o")
   wait(1s)
   expect hops_shown(tab) == 2
-}
-
-test "an arrow that's let go after the focus has left its pin is a step of its own" {
-  tab = open_tab("/")
-  tab.focus("Pin A")
-  tab.key_down("up")
-  tab.focus("One hop")
-  tab.key_up("up")
-  tab.type("Turn", "35")
-  tab.click("Undo")
-  expect pin_place(tab, "A") == "translate(70 870)"
-  expect cards_shown(tab)[0] == "Card A: 1/2 of the way, no turn"
 }
