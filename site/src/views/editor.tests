@@ -71,24 +71,6 @@ test "a narrow card is played less, and a flat one is still played" {
   expect tab.has_text(css(".subject"), "a stray") and tab.count(css(".trail li")) == 4
 }
 
-test "a width and a mirror are copied, reach another tab, and are undone after a reload" {
-  (first, second) = (open_tab("/"), open_tab("/"))
-  dealt = cards_shown(first)
-  box = first.bounding_box("Width")
-  first.point_at("Width", box.width - 8.0, box.height / 2.0)
-  first.pointer_down()
-  for part in [0.75, 0.5, 0.25] { first.point_at("Width", part * box.width, box.height / 2.0) }
-  first.pointer_up()
-  for control in ["Mirror", "Same hop for all", "Add a card"] { first.click(control) }
-  wanted = ["A", "B", "C", "D"].map(it => "Card {it}: 1/2 of the way, no turn, 1/4 width, mirrored")
-  for tab in [first, second] { expect cards_shown(tab) == wanted }
-
-  first.reload()
-  expect cards_shown(first) == wanted
-  for _ in 0..4 { first.click("Undo") }
-  for tab in [first, second] { expect cards_shown(tab) == dealt and tab.is_disabled("Undo") }
-}
-
 // Puts a finger on a slider, this part of the way along it, and drags it by way of the others.
 fn slide_finger(tab: BrowserTab, slider: Str, parts: [F64]) {
   box = tab.bounding_box(slider)

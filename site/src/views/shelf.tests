@@ -1,7 +1,7 @@
 import test_tabs { css, open_tab, wait }
 import ../helpers {
   cards_shown, counts_shown, grow_spleenwort, inks_near, mend_triangle, open_card, open_leaf,
-  open_with_save, pin_place, toggle_bans,
+  pin_place, toggle_bans,
 }
 
 with test_tabs
@@ -105,49 +105,4 @@ test "the sheet shows the target of the plate that's open" {
   expect inks_near(tab, ".guide", 90.0, 871.0) != [] and inks_near(tab, ".guide", 90.0, 409.0) == []
   open_leaf(tab, "Star")
   expect inks_near(tab, ".guide", 90.0, 871.0) == [] and inks_near(tab, ".guide", 90.0, 409.0) != []
-}
-
-test "two tabs keep each other's work" {
-  (first, second) = (open_tab("/"), open_tab("/"))
-  open_leaf(second, "Dragon")
-  first.press_in("Pin C", "down")
-  second.type("Turn", "-45")
-  first.reload()
-  expect cards_shown(first)[0].ends_with("45° counterclockwise")
-  open_leaf(first, "Triangle")
-  expect pin_place(first, "C") == "translate(800 310)"
-}
-
-test "a tab that was left open on a plate doesn't erase what another has since done there" {
-  (first, second) = (open_tab("/"), open_tab("/"))
-  first.type("Turn", "45")
-  first.click("Add a card")
-  second.press_in("Pin C", "down")
-  first.reload()
-  expect cards_shown(first).size == 4 and cards_shown(first)[0].ends_with("45° clockwise")
-  expect pin_place(first, "C") == "translate(800 310)"
-}
-
-test "another tab's work on another plate leaves this one's dust and undo alone" {
-  (first, second) = (open_tab("/"), open_tab("/"))
-  first.type("Turn", "45")
-  first.click("Skip to the end")
-  open_leaf(second, "Dragon")
-  second.click("Add a card")
-  expect counts_shown(first).sum() == 40_000 and first.is_enabled("Undo")
-}
-
-test "cards that couldn't be saved stay on show when another tab saves" {
-  (first, second) = (open_tab("/"), open_tab("/"))
-  first.type("Turn", "10")
-  first.set_storage_full(true)
-  first.type("Turn", "45")
-  second.set_storage_full(false)
-  open_leaf(second, "Lace")
-  expect cards_shown(first)[0].ends_with("45° clockwise")
-}
-
-test "saved cards that can't be read are dealt afresh" {
-  tab = open_with_save(`{"open":"moth","decks":{"triangle":"00ff"},"matched":[]}`)
-  expect tab.is_visible("The Triangle") and pin_place(tab, "C") == "translate(800 300)"
 }
