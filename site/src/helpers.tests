@@ -8,6 +8,9 @@ pub fn number_in(text: Str) -> Int {
 
 pub fn hops_shown(tab: BrowserTab) -> Int { number_in(tab.texts(css(".tally b"))[0]) }
 
+// The whole line under the sheet, as in "1 + 0 + 2 = 3 hops".
+pub fn tally(tab: BrowserTab) -> Text { tab.texts(css(".tally"))[0] }
+
 pub fn tally_shown(tab: BrowserTab) -> List<Int> { tab.texts(css(".tally span")).map(number_in) }
 
 // Each card as it's read to someone who can't see it.
@@ -19,6 +22,9 @@ pub fn turns(tab: BrowserTab) -> List<Text> {
 }
 
 pub fn counts_shown(tab: BrowserTab) -> List<Int> { tab.texts(css(".face .count")).map(number_in) }
+
+// The cards that can be picked.
+pub fn offered(tab: BrowserTab) -> List<Text> { tab.texts(css(".picks button:enabled")) }
 
 // The names on the shelf that have a seal.
 pub fn sealed(tab: BrowserTab) -> List<Text> { tab.texts(css("[role=tab]:has(.seal) .name")) }

@@ -1,5 +1,8 @@
+// What sweeps the dust away, and what leaves it.
 import test_tabs { BrowserTab, css, open_tab, wait }
-import ../helpers { counts_shown, drag_pin, hops_shown, laid_out, open_leaf }
+import ../helpers {
+  counts_shown, drag_pin, hops_shown, inks_near, laid_out, open_card, open_leaf, toggle_bans,
+}
 
 with test_tabs
 
@@ -92,6 +95,32 @@ test "a drag and a surprise sweep up too" {
   expect not is_swept(tab)
   tab.click("Surprise me")
   expect is_swept(tab)
+}
+
+test "changing a card stops the flea and clears its counts, but opening one doesn't" {
+  tab = open_tab("/")
+  tab.click("Let it hop")
+  wait(3s)
+  open_card(tab, "B")
+  expect hops_shown(tab) > 0 and tab.is_visible("Pause")
+  tab.type("Turn", "10")
+  wait(2s)
+  expect counts_shown(tab) == [] and tab.is_visible("Let it hop")
+}
+
+test "the verdict and the dust go when a card changes, or the flea hops again" {
+  tab = open_tab("/")
+  tab.click("Skip to the end")
+  expect tab.is_visible("Not yet") and tab.count(css(".route")) == 1
+  tab.click(css(".suspect:first-of-type"))
+  tab.click("Hop again")
+  expect not tab.is_visible("Not yet") and tab.count(css(".route")) == 0
+
+  tab.click("Skip to the end")
+  expect tab.count(css(".suspect[aria-pressed=true]")) == 0
+  expect inks_near(tab, "#dust", 500.0, 880.0) != []
+  toggle_bans(tab, "A", ["A"])
+  expect not tab.is_visible("Not yet") and inks_near(tab, "#dust", 500.0, 880.0) == []
 }
 
 test "what changes no card leaves the dust alone" {

@@ -1,13 +1,57 @@
+// Running, pausing, stepping and picking. Their keys are tested in views/commands.tests.
 import test_tabs { BrowserTab, css, open_tab, role, wait }
 import ../helpers {
   counts_shown, flea_place, grow_spleenwort, has_ink, hops_shown, inks_near, laid_out,
-  mend_triangle, open_card, open_leaf, sheet, tally_shown, toggle_bans, toggle_mirror,
+  mend_triangle, offered, open_card, open_leaf, sheet, tally, tally_shown, toggle_bans,
+  toggle_mirror,
 }
-import ../rules/fixtures { triangle_code }
 
 with test_tabs
 
-fn tally(tab: BrowserTab) -> Text { tab.texts(css(".tally"))[0] }
+test "the flea starts slowly, speeds up and stops at 40,000, and the tally always adds up" {
+  tab = open_tab("/")
+  tab.set_frame_rate(20)
+  tab.click("Let it hop")
+  wait(2s)
+  expect 1 <= hops_shown(tab) <= 3
+  for _ in 0..8 {
+    wait(2s)
+    expect tally_shown(tab).sum() == hops_shown(tab)
+  }
+
+  expect hops_shown(tab) == 40_000 and tab.is_visible("Hop again")
+}
+
+test "a pause holds the flea, and it carries on from there" {
+  tab = open_tab("/")
+  tab.click("Let it hop")
+  wait(3s)
+  tab.click("Pause")
+  paused_at = hops_shown(tab)
+  wait(2s)
+  expect hops_shown(tab) == paused_at
+  tab.click("Carry on")
+  wait(1s)
+  expect paused_at < hops_shown(tab) <= paused_at + 3
+}
+
+test "One hop makes one hop for each press, however quickly they come" {
+  tab = open_tab("/")
+  tab.click("One hop")
+  wait(2s)
+  expect tab.texts(css(".tally b")) == ["1 hop"]
+  for _ in 0..3 { tab.click("One hop") }
+  wait(2s)
+  expect tab.texts(css(".tally b")) == ["4 hops"]
+}
+
+test "hopping again starts from nothing" {
+  tab = open_tab("/")
+  tab.click("Skip to the end")
+  expect hops_shown(tab) == 40_000 and tab.is_disabled("One hop")
+  tab.click("Hop again")
+  expect tally_shown(tab) == [0, 0, 0]
+}
 
 // A test's random numbers are always the same, and these are the tallies that the page gave before
 // a card could be picked.
@@ -39,8 +83,6 @@ fn play(tab: BrowserTab, letters: [Str]) -> List<(F64, F64)> {
     flea_place(tab)
   })
 }
-
-fn offered(tab: BrowserTab) -> List<Text> { tab.texts(css(".picks button:enabled")) }
 
 test "each pick is one hop with that card, and isn't an edit" {
   tab = open_tab("/")
@@ -184,92 +226,4 @@ test "a fast flea offers every card, and stops without playing one that turns ou
   wait(2s)
   expect hops_shown(tab) == before.sum() + 1 and tally_shown(tab)[1] == before[1]
   expect tab.is_visible("Carry on") and offered(tab) == ["A", "C"]
-}
-
-test "keys that come before a hop has landed each make their own, and other keys make none" {
-  tab = open_tab("/")
-  var places = List<(F64, F64)>()
-  for key in ["c", "c", "a"] {
-    tab.press(key)
-    places.push(flea_place(tab))
-  }
-
-  wait(1s)
-  expect places + [flea_place(tab)]
-    == [(440.0, 620.0), (620.0, 460.0), (710.0, 380.0), (390.0, 630.0)]
-  for key in ["d", "ctrl+a", "alt+a", "meta+a"] { tab.press(key) }
-  wait(1s)
-  expect tally(tab) == "1 + 0 + 2 = 3 hops"
-}
-
-test "a card's key repeats while it's held, unless the card forbids itself" {
-  tab = open_tab("/")
-  toggle_bans(tab, "B", ["B"])
-  for key in ["a", "b"] {
-    tab.key_down(key)
-    for _ in 0..3 { tab.key_repeat(key) }
-    tab.key_up(key)
-  }
-
-  wait(1s)
-  expect tally(tab) == "4 + 1 + 0 = 5 hops"
-}
-
-test "a slow flea runs on past the key of a card that's missing or forbidden" {
-  tab = open_tab("/")
-  for card in ["A", "B", "C"] { toggle_bans(tab, card, ["B"]) }
-  tab.click("Let it hop")
-  wait(2s)
-  before = tally(tab)
-  for key in ["b", "d"] { tab.press(key) }
-  expect tally(tab) == before and tab.is_visible("Pause")
-}
-
-test "wherever the focus is, a card's key plays it and opens nothing" {
-  tab = open_tab("/")
-
-  // This takes the test to Chromium, where a button that's disabled loses the focus.
-  expect not tab.overflows_horizontally(css("html"))
-  toggle_bans(tab, "A", ["A"])
-  tab.press_in("Play A", "enter")
-  wait(1s)
-  tab.press("c")
-  for holder in [css(".cards [aria-selected=true]"), css(".shelf [aria-selected=true]"), "Turn"] {
-    tab.press_in(holder, "c")
-  }
-
-  wait(1s)
-  expect tally(tab) == "1 + 0 + 4 = 5 hops"
-  expect tab.is_visible("Card A") and tab.is_visible("The Triangle")
-}
-
-test "a key that's held to the end stops at 40,000 hops, and the run is judged" {
-  set_time_limit(2m)
-  lets_last_land = each(false, true)
-  tab = open_tab("/")
-  tab.click("Let it hop")
-  wait(10s)
-  while hops_shown(tab) < 39_700 { wait(16ms) }
-  tab.key_down("a")
-  while hops_shown(tab) < 39_999 { tab.key_repeat("a") }
-
-  // The last hop is A's, and is in the air.
-  var counts = tally_shown(tab)
-  counts[0] += 1
-  if lets_last_land { wait(1s) }
-  for key in ["b", "c"] { tab.press(key) }
-  wait(1s)
-  expect tally_shown(tab) == counts and counts.sum() == 40_000
-  expect tab.is_visible("Not yet") and offered(tab) == []
-}
-
-test "on a dare with seven cards, each key plays its own card" {
-  tab = open_tab("/?dare={triangle_code}")
-  for _ in 0..4 { tab.click("Add a card") }
-  for at, key in ["a", "b", "c", "d", "e", "f", "g"] {
-    for _ in 0..=at { tab.press(key) }
-  }
-
-  wait(1s)
-  expect tab.is_visible("The Dare") and tally(tab) == "1 + 2 + 3 + 4 + 5 + 6 + 7 = 28 hops"
 }

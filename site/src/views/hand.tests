@@ -1,6 +1,6 @@
 import test_tabs { BrowserTab, css, open_tab, role, wait }
 import ../helpers {
-  cards_shown, counts_shown, hops_shown, is_inside, open_card, set_width, tally_shown, toggle_bans,
+  cards_shown, counts_shown, is_inside, open_card, set_width, tally_shown, toggle_bans,
 }
 
 with test_tabs
@@ -105,17 +105,6 @@ test "a slow flea shows which card it drew, and which ones it couldn't" {
     expect tab.texts(css(".drawn b")) == [["B", "C", "A"][played]]
     expect tab.count(css(".barred")) == 2 and tab.count(css(".barred.drawn")) == 0
   }
-}
-
-test "changing a card stops the flea and clears its counts, but opening one doesn't" {
-  tab = open_tab("/")
-  tab.click("Let it hop")
-  wait(3s)
-  open_card(tab, "B")
-  expect hops_shown(tab) > 0 and tab.is_visible("Pause")
-  tab.type("Turn", "10")
-  wait(2s)
-  expect counts_shown(tab) == [] and tab.is_visible("Let it hop")
 }
 
 test "cards can be added up to seven, and removed down to one" {

@@ -1,7 +1,5 @@
 import test_tabs { BrowserTab, css, open_tab }
-import ../helpers {
-  counts_shown, has_ink, inks_near, mend_triangle, number_in, open_card, sheet, toggle_bans,
-}
+import ../helpers { counts_shown, has_ink, inks_near, mend_triangle, number_in, open_card, sheet }
 
 with test_tabs
 
@@ -192,21 +190,6 @@ test "the keys show the same strays, wherever the mouse was left" {
       tab.point_at(sheet(), x, y)
     }) == wanted
   }
-}
-
-test "the verdict and the dust go when a card changes, or the flea hops again" {
-  tab = open_tab("/")
-  tab.click("Skip to the end")
-  expect tab.is_visible("Not yet") and tab.count(css(".route")) == 1
-  tab.click(css(".suspect:first-of-type"))
-  tab.click("Hop again")
-  expect not tab.is_visible("Not yet") and tab.count(css(".route")) == 0
-
-  tab.click("Skip to the end")
-  expect tab.count(css(".suspect[aria-pressed=true]")) == 0
-  expect inks_near(tab, "#dust", 500.0, 880.0) != []
-  toggle_bans(tab, "A", ["A"])
-  expect not tab.is_visible("Not yet") and inks_near(tab, "#dust", 500.0, 880.0) == []
 }
 
 test "the first footprint is a warm-up, with one card behind it" {
