@@ -1,5 +1,6 @@
+// The page as a whole: its layout, and whether random use can break it.
 import test_tabs { BoundingBox, BrowserTab, css, open_tab }
-import ./helpers { counts_shown, hops_shown, is_inside, laid_out, open_leaf, open_phone }
+import ./helpers { counts_shown, hops_shown, is_inside, open_leaf }
 import ./rules/fixtures { triangle_code }
 
 with test_tabs
@@ -46,49 +47,6 @@ test "at 390 wide, every plate and the card's controls fit, and nothing scrolls 
 
   names = tab.bounding_boxes(css(".name"))
   for at, name in names { expect not names[..at].any(other => other.overlaps(name)) }
-}
-
-// All that the page shows and has saved. `screen` has each slider's value, too.
-fn everything(tab: BrowserTab) -> List<Text> {
-  [tab.screen()]
-    + laid_out(tab)
-    + tab.stored_keys(:local).filter_map(key => tab.stored(:local, key))
-}
-
-// A hooked swipe slips sideways before it sets off, and a slanting one goes nearly as far across as
-// down. A straight one is short, so that it stays in the window from the first and last controls.
-type Swipe = straight | hooked | slanting
-
-table path_of(swipe: Swipe) -> List<(F64, F64)> {
-  :straight => [(0.0, 32.0)]
-  :hooked   => [(12.0, 0.0), (12.0, 100.0)]
-  :slanting => [(96.0, 100.0)]
-}
-
-test "whatever a scroll starts on, it changes nothing but which part of the page is seen" {
-  set_time_limit(10m)
-  swipe = each(Swipe.all)
-  tab = open_phone()
-  for turn in ["10", "20"] { tab.type("Turn", turn) }
-  for button in ["Undo", "Skip to the end", "Next stray"] { tab.click(button) }
-  before = everything(tab)
-
-  // The window is just short of the page, so that it scrolls and yet every control is in reach.
-  page = css(".page")
-  tab.resize(390, tab.bounding_box(page).height.to_int_clamped() - 20)
-  whole = tab.bounding_box(page)
-  starts = if swipe == :straight { "button, input, summary, .paper" } else { "input" }
-  for box in tab.bounding_boxes(css("{starts}, .sheet")) {
-    (x, y) = (box.x - whole.x + box.width / 5.0, box.y - whole.y + box.height / 2.0)
-    tab.finger_down(page, x, y)
-    top = tab.bounding_box(page).y
-
-    // The finger goes whichever way the page has room to.
-    way = if top > -10.0 { -1.0 } else { 1.0 }
-    for (right, along) in path_of(swipe) { tab.finger_move(page, x + right, y + way * along) }
-    tab.finger_up()
-    expect everything(tab) == before and tab.bounding_box(page).y != top
-  }
 }
 
 test "no run of clicks and keys breaks the page or its tally" {

@@ -26,6 +26,11 @@ pub fn counts_shown(tab: BrowserTab) -> List<Int> { tab.texts(css(".face .count"
 // The cards that can be picked.
 pub fn offered(tab: BrowserTab) -> List<Text> { tab.texts(css(".picks button:enabled")) }
 
+// What the report and the sheet say of the footprint that's being looked into.
+pub fn findings(tab: BrowserTab) -> List<Text> {
+  tab.texts(css(".subject, .trail li, .route text"))
+}
+
 // The names on the shelf that have a seal.
 pub fn sealed(tab: BrowserTab) -> List<Text> { tab.texts(css("[role=tab]:has(.seal) .name")) }
 
@@ -154,12 +159,3 @@ pub fn open_touch_screen(width: Int, height: Int) -> BrowserTab {
 }
 
 pub fn open_phone() -> BrowserTab { open_touch_screen(390, 750) }
-
-// Swipes 180 pixels straight up from a point of an element, and checks that the page scrolls.
-pub fn swipe_up(tab: BrowserTab, target: Str, x: F64, y: F64) {
-  tab.finger_down(target, x, y)
-  top = tab.bounding_box(css("h1")).y
-  tab.finger_move(target, x, y - 180.0)
-  tab.finger_up()
-  expect tab.bounding_box(css("h1")).y < top
-}

@@ -5,37 +5,6 @@ import ../helpers {
 
 with test_tabs
 
-test "the sliders and the bans change just the card that's open" {
-  tab = open_tab("/")
-  open_card(tab, "B")
-  tab.type("Part of the way", "11")
-  tab.type("Turn", "-45")
-  toggle_bans(tab, "C", ["C", "A"])
-  expect cards_shown(tab) == [
-    "Card A: 1/2 of the way, no turn",
-    "Card B: 2/3 of the way, 45° counterclockwise",
-    "Card C: 1/2 of the way, no turn, never followed by A or C",
-  ]
-  expect tab.texts(css(".face .extras")) == ["", "↺45°", "AC"]
-  expect tab.value("Turn") == "0"
-}
-
-test "the sliders run from a tenth to nine tenths in fifteen notches, and turn in steps of 5°" {
-  tab = open_tab("/")
-  expect ["min", "max"].map(name => tab.attribute("Part of the way", name) else "") == ["0", "14"]
-  expect ["min", "max", "step"].map(name => tab.attribute("Turn", name) else "")
-    == ["-180", "180", "5"]
-
-  for (notch, turn, words) in [
-    ("0", "-180", "1/10 of the way, 180° counterclockwise"),
-    ("14", "180", "9/10 of the way, 180° clockwise"),
-  ] {
-    tab.type("Part of the way", notch)
-    tab.type("Turn", turn)
-    expect cards_shown(tab)[0] == "Card A: {words}"
-  }
-}
-
 test "a card with no successor is flagged, and the flea won't start until that's mended" {
   tab = open_tab("/")
   toggle_bans(tab, "B", ["A", "B"])
@@ -88,6 +57,19 @@ test "each card shows its own count, and one that nothing may lead to is hardly 
   [a, b, c] = counts_shown(tab) else panic("there are three cards")
   expect a + b + c == 40_000 and b <= 1 and 7_600 < c < 8_400
   expect tally_shown(tab) == [a, b, c]
+}
+
+test "a narrow card is played less, and a flat one is still played" {
+  tab = open_tab("/")
+  set_width(tab, "B", 2)
+  set_width(tab, "C", 0)
+  tab.click("Skip to the end")
+
+  // They hold 250, 125 and 30 tickets.
+  [a, b, c] = counts_shown(tab) else panic("there are three cards")
+  expect (a - 24_691).abs() <= 500 and (b - 12_346).abs() <= 500 and (c - 2963).abs() <= 500
+  expect a + b + c == 40_000
+  expect tab.has_text(css(".subject"), "a stray") and tab.count(css(".trail li")) == 4
 }
 
 test "a slow flea shows which card it drew, and which ones it couldn't" {

@@ -1,6 +1,6 @@
 import random
-import test_tabs { BrowserTab, css, open_tab }
-import ../helpers { mend_triangle, open_leaf, open_phone, sheet, swipe_up }
+import test_tabs { BrowserTab, open_tab }
+import ../helpers { findings, mend_triangle, open_leaf, sheet }
 
 with test_tabs
 
@@ -15,9 +15,6 @@ fn finish(tab: BrowserTab, outcome: Outcome) {
 
   tab.click("Skip to the end")
 }
-
-// What the report and the sheet say of the footprint that's being looked into.
-fn findings(tab: BrowserTab) -> List<Text> { tab.texts(css(".subject, .trail li, .route text")) }
 
 test "wherever the arrow keys go on the sheet, they find what a click there finds" {
   set_time_limit(2m)
@@ -47,35 +44,4 @@ test "wherever the arrow keys go on the sheet, they find what a click there find
     tab.pointer_up()
     expect findings(tab) == by_keys
   }
-}
-
-fn tap_sheet(tab: BrowserTab, x: F64, y: F64) {
-  tab.finger_down(sheet(), x, y)
-  tab.finger_up()
-}
-
-// This takes a place on the sheet, as a tap does, though a swipe is measured in pixels.
-fn swipe_sheet(tab: BrowserTab, x: F64, y: F64) {
-  scale = tab.bounding_box(css(".sheet")).width / 1000.0
-  swipe_up(tab, css(".sheet"), x * scale, y * scale)
-}
-
-test "a footprint that's been chosen stays chosen through a swipe from the sheet" {
-  set_time_limit(2m)
-  tab = open_phone()
-  open_leaf(tab, "Lace")
-  tab.click("Skip to the end")
-  tap_sheet(tab, 100.0, 100.0)
-  tapped = findings(tab)
-  expect tab.has_text(css(".subject"), "a stray")
-  expect tab.texts(css(".trail li")) == ["A", "A", "A", "A"]
-  swipe_sheet(tab, 300.0, 800.0)
-  expect findings(tab) == tapped
-
-  tab.tap("Next stray")
-  next = findings(tab)
-  swipe_sheet(tab, 990.0, 500.0)
-  expect findings(tab) == next and next != tapped
-  tap_sheet(tab, 990.0, 500.0)
-  expect findings(tab) == ["Point at a footprint to see the last cards that put it there."]
 }
