@@ -77,20 +77,7 @@ test "wherever the focus is, a card's key plays it and opens nothing" {
   expect tab.is_visible("Card A") and tab.is_visible("The Triangle")
 }
 
-test "H acts once while it's held, and again at the next press" {
-  tab = open_tab("/")
-  tab.key_down("h")
-  for _ in 0..3 {
-    tab.key_repeat("h")
-    expect tab.is_visible("Pause")
-  }
-
-  tab.key_up("h")
-  tab.press("h")
-  expect tab.is_visible("Carry on")
-}
-
-test "whatever the flea is doing, holding H does just what one press does" {
+test "whatever the flea is doing, H acts once while it's held, and again at the next press" {
   set_time_limit(2m)
   (keys, label) = each(("", "Pause"), ("h", "Carry on"), ("hh", "Pause"), ("s", "Pause"))
   tab = open_tab("/")
@@ -100,6 +87,10 @@ test "whatever the flea is doing, holding H does just what one press does" {
     expect tab.texts(css(".go")) == [label]
     tab.key_repeat("h")
   }
+
+  tab.key_up("h")
+  tab.press("h")
+  expect tab.is_visible(if label == "Pause" { "Carry on" } else { "Pause" })
 }
 
 test "O and Undo go on repeating while they're held" {

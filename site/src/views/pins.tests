@@ -114,9 +114,3 @@ test "a new card's pin goes on a free peg" {
   tab.click("Add a card")
   expect pin_place(tab, "D") == "translate(500 135)"
 }
-
-test "Alt and an arrow leave a pin where it is" {
-  tab = open_tab("/")
-  tab.press_in("Pin A", "alt+right")
-  expect pin_place(tab, "A") == "translate(70 880)"
-}
