@@ -41,6 +41,20 @@ pub fn toggle_bans(tab: BrowserTab, card: Str, followers: [Str]) {
   for next in followers { tab.click("{next} may follow {card}") }
 }
 
+// These are written out, so that they check the order of the slider's notches.
+const ways: List<Text> = [
+  "1/10", "1/6", "1/5", "1/4", "1−1/√2", "1/3", "2/5", "1−1/√3", "1/2", "3/5", "1/φ", "2/3", "3/4",
+  "4/5", "9/10",
+]
+
+// Sets a card's part of the way, and its turn in degrees clockwise.
+pub fn set_hop(tab: BrowserTab, card: Str, way: Str, turn: Int) {
+  notch = ways.find(way) else panic("there's no notch for {way}")
+  open_card(tab, card)
+  tab.type("Part of the way", "{notch}")
+  tab.type("Turn", "{turn}")
+}
+
 // Width's notches run from 0, which is flat, to 4, which is full.
 pub fn set_width(tab: BrowserTab, card: Str, notch: Int) {
   open_card(tab, card)
@@ -129,12 +143,11 @@ pub fn mend_triangle(tab: BrowserTab) {
 
 // Sets the Spleenwort's cards to its answer.
 pub fn grow_spleenwort(tab: BrowserTab) {
-  for (card, notch, turn, width) in [
-    ("A", 1, 5, 4), ("B", 11, -50, 3), ("C", 11, 60, 3), ("D", 13, 0, 0),
+  for (card, way, turn, width) in [
+    ("A", "1/6", 5, 4), ("B", "2/3", -50, 3), ("C", "2/3", 60, 3), ("D", "4/5", 0, 0),
   ] {
     set_width(tab, card, width)
-    tab.type("Part of the way", "{notch}")
-    tab.type("Turn", "{turn}")
+    set_hop(tab, card, way, turn)
   }
 
   toggle_mirror(tab, "C")
