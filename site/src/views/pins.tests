@@ -16,6 +16,19 @@ test "a pin follows the pointer, snaps to a peg, and stays put once it's let go"
   expect pin_place(tab, "C") == "translate(500 135)"
 }
 
+test "a peg takes a pin that's dropped 25 away but not 27, and one that's nudged to 7 but not 17" {
+  tab = open_tab("/")
+  drag_pin(tab, (800.0, 300.0), (500.0, 160.0))
+  expect pin_place(tab, "C") == "translate(500 135)"
+  tab.click("Undo")
+  drag_pin(tab, (800.0, 300.0), (500.0, 162.0))
+  expect pin_place(tab, "C") == "translate(500 162)"
+  for down in [152, 135] {
+    tab.press("up")
+    expect pin_place(tab, "C") == "translate(500 {down})"
+  }
+}
+
 test "a pin can't be dragged off the sheet" {
   tab = open_tab("/")
   drag_pin(tab, (800.0, 300.0), (1100.0, 300.0))
@@ -113,4 +126,20 @@ test "a new card's pin goes on a free peg" {
   tab = open_tab("/")
   tab.click("Add a card")
   expect pin_place(tab, "D") == "translate(500 135)"
+}
+
+test "with no free peg, new pins stand in a row, and a removed card's place is used again" {
+  tab = open_tab("/")
+  open_leaf(tab, "Lace")
+  for _ in 0..3 { tab.click("Add a card") }
+  expect ["E", "F", "G"].map(letter => pin_place(tab, letter))
+    == ["translate(150 500)", "translate(250 500)", "translate(350 500)"]
+
+  open_card(tab, "E")
+  for (button, open) in [("Remove", "A"), ("Undo", "E"), ("Redo", "A"), ("Add a card", "E")] {
+    tab.click(button)
+    expect tab.is_visible("Card {open}")
+  }
+
+  expect pin_place(tab, "E") == "translate(150 500)"
 }

@@ -1,6 +1,6 @@
-import test_tabs { BrowserTab, css, open_tab, wait }
+import test_tabs { BrowserTab, TestFile, css, open_tab, wait }
 import ../helpers {
-  cards_shown, mend_triangle, open_card, open_leaf, pin_place, set_width, toggle_bans,
+  cards_shown, mend_triangle, open_card, open_leaf, pin_place, sealed, set_width, toggle_bans,
   toggle_mirror,
 }
 import ../rules/fixtures { triangle_code }
@@ -172,13 +172,46 @@ test "an older link, which doesn't say how many cards it has, still opens" {
   expect tab.is_visible("The Dare") and cards_shown(tab).size == 3
 }
 
+// Presses Save the picture, and returns the file.
+fn saved_picture(tab: BrowserTab) -> TestFile {
+  tab.click("Save the picture")
+  wait(2s)
+  [file] = tab.downloads() else panic("there should be one download")
+  file
+}
+
 test "a matched picture can be saved" {
   tab = open_tab("/")
   mend_triangle(tab)
   tab.click("Skip to the end")
-  tab.click("Save the picture")
-  wait(2s)
-  [file] = tab.downloads() else panic("there should be one download")
+  file = saved_picture(tab)
   expect file.name == "flea-triangle.png" and file.body[1..4] == "PNG".bytes
   expect file.body.size > 50_000
+}
+
+test "a miss can't be saved as a picture, and a sketch can once its run has ended" {
+  tab = open_tab("/")
+  tab.click("Skip to the end")
+  expect tab.is_visible("Not yet") and not tab.is_visible("Save the picture")
+  open_leaf(tab, "Sketchbook")
+  for button in ["One hop", "Skip to the end"] {
+    expect not tab.is_visible("Save the picture")
+    tab.click(button)
+  }
+
+  expect saved_picture(tab).name == "flea-sketchbook.png" and sealed(tab) == []
+}
+
+test "a matched dare is sealed and can be saved, leads nowhere, and is gone without its link" {
+  set_time_limit(2m)
+  tab = open_tab("/?cards=3&dare={triangle_code}")
+  expect is_match_at_the_end(tab) and tab.has_text(css(".moral"), "You've read a flea's mind.")
+  expect tab.texts(css(".report button")) == ["Save the picture"]
+  expect saved_picture(tab).name == "flea-dare.png" and sealed(tab) == ["Dare"]
+  tab.reload()
+  expect sealed(tab) == ["Dare"]
+
+  tab.visit("/")
+  expect tab.is_visible("The Triangle") and sealed(tab) == []
+  expect not tab.texts(css(".name")).has("Dare")
 }

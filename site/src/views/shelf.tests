@@ -1,5 +1,7 @@
 import test_tabs { css, open_tab, wait }
-import ../helpers { cards_shown, counts_shown, inks_near, mend_triangle, open_leaf, pin_place }
+import ../helpers {
+  cards_shown, counts_shown, inks_near, mend_triangle, open_card, open_leaf, pin_place,
+}
 
 with test_tabs
 
@@ -29,6 +31,17 @@ test "turning the page stops the flea, and each plate keeps its own cards" {
   expect pin_place(tab, "C") == "translate(800 310)"
   tab.reload()
   expect pin_place(tab, "C") == "translate(800 310)"
+}
+
+test "another plate opens at card A, and the tracing paper stays off until a reload" {
+  tab = open_tab("/")
+  open_card(tab, "C")
+  tab.click("Tracing paper")
+  open_leaf(tab, "Fern")
+  expect tab.is_visible("Card A") and tab.count(css("#tracing")) == 0 and tab.is_disabled("Undo")
+  tab.reload()
+  expect tab.is_visible("The Fern") and tab.is_checked("Tracing paper")
+  expect tab.count(css("#tracing")) == 1
 }
 
 test "the sheet shows the target of the plate that's open" {
