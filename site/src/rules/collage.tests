@@ -1,3 +1,4 @@
+import ./building { deck_of }
 import ./dare
 import ./deck { Letter }
 import ./fixtures { decoded, doily_code, target_of, with_card }
@@ -24,7 +25,7 @@ test "without its ban, a quarter of the lace's copy spills into the corner" {
 
 // The triangle's pins, with copies that are small enough to lie apart, however C is turned.
 fn islands(width: Width, is_mirrored: Bool, turn: Int) -> Deck {
-  Deck.of([
+  deck_of([
     Card { letter: :a, pin: Pin { x: 200, y: 800 }, stride: :two_thirds },
     Card { letter: :b, pin: Pin { x: 800, y: 700 }, stride: :two_thirds },
     Card {
@@ -35,7 +36,7 @@ fn islands(width: Width, is_mirrored: Bool, turn: Int) -> Deck {
       width,
       is_mirrored,
     },
-  ]) else panic("it's a deck")
+  ])
 }
 
 test "at any width, a ban takes just the banning card's part out of a copy" {

@@ -1,4 +1,5 @@
 import random { Rng }
+import ./building { deck_of }
 import ./deck { Letter }
 import ./fixtures { deck_with, decoded, fingerprint, run_of, target_of, triangle_code, with_card }
 import ./hop { Stride }
@@ -75,7 +76,7 @@ fn tangled_deck(edit rng: Rng) -> Deck {
     cards.push(Card { letter, pin, stride, bans })
   }
 
-  Deck.of(cards) else panic("it's a deck")
+  deck_of(cards)
 }
 
 test "however its bans divide it, a deck that's sent is matched by its own cards" {

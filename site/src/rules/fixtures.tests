@@ -1,4 +1,5 @@
 // Decks, runs and targets for any test to use. The helpers that need a page are a folder up.
+import ./building { deck_of }
 import ./deck { Card, Deck, Letter }
 import ./deck_code
 import ./run { Run }
@@ -25,7 +26,7 @@ pub fn deck_with(bans: [List<Letter>]) -> Deck {
     })
   }
 
-  Deck.of(cards) else panic("a deck has one to seven cards")
+  deck_of(cards)
 }
 
 // The same deck, with this card in place of the one that has its letter.

@@ -1,10 +1,11 @@
+import ./building { deck_of }
 import ./deck { Card, Deck }
 import ./fixtures { run_of }
 import ./spot { Pin }
 
 // The letters for the last of this many hops, by a single card that goes half way to its pin.
 fn spots_toward(pin: Pin, hops: Size) -> List<Spot> {
-  run = run_of(Deck.of([Card { letter: :a, pin }]) else panic("it's a deck"), hops)
+  run = run_of(deck_of([Card { letter: :a, pin }]), hops)
   letter_spots(trail.trail(run, hops - 1), run.spot())
 }
 

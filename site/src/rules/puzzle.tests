@@ -1,5 +1,5 @@
 import ./fixtures { fingerprint, run_of, target_of, with_card }
-import ./hop { Width }
+import ./hop { Stride, Width }
 import ./verdict { Verdict, hops_in_a_run }
 
 test "a plate's answer matches whatever the flea chooses, and what's dealt doesn't" {

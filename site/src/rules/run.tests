@@ -1,3 +1,4 @@
+import ./building { deck_of }
 import ./fixtures { deck_with, run_of }
 import ./spot { Pin }
 
@@ -15,7 +16,7 @@ test "a deck with a dead end doesn't start, even if no card leads to it" {
 }
 
 test "the flea walks a single card's footprints toward its pin" {
-  deck = Deck.of([Card { letter: :c, pin: Pin { x: 40, y: 220 } }]) else panic("it's a deck")
+  deck = deck_of([Card { letter: :c, pin: Pin { x: 40, y: 220 } }])
   run = run_of(deck, 2)
   expect run.footprints.map(print => (print.spot.x, print.spot.y))
     == [(240.0, 420.0), (140.0, 320.0)]
@@ -41,8 +42,7 @@ test "bans go by letter, and not by a card's place in the deck" {
 
 test "cards are drawn in proportion to the area of their copies" {
   pin = Pin { x: 0, y: 0 }
-  deck = Deck.of([Card { letter: :a, pin }, Card { letter: :b, pin, stride: :three_quarters }])
-    else panic("it's a deck")
+  deck = deck_of([Card { letter: :a, pin }, Card { letter: :b, pin, stride: :three_quarters }])
 
   // A quarter against a sixteenth is four to one.
   expect 7800 < run_of(deck, 10_000).counts[0] < 8200

@@ -1,6 +1,7 @@
 // Decks for the sketchbook, where no picture is asked for.
 import math { tau }
 import random { Rng }
+import ./building { alike, deck_of, with_ring_bans }
 import ./deck { Card, Deck, Letter }
 import ./hop { Stride, Turn, Width }
 import ./pegs { on_sheet }
@@ -10,10 +11,10 @@ import ./verdict { dust_of }
 const middle = Pin { x: 500, y: 500 }
 
 // Twelve pegs in a ring make triangles, squares and hexagons easy.
-pub fn pegs() -> List<Pin> { [middle] + ring(12, 400.0) }
+pub fn pegs() -> List<Pin> { [middle] + ring(12) }
 
 pub fn first_sketch() -> Deck {
-  var cards = rosette(3, :three_quarters, 0)
+  var cards = alike(ring(3), :three_quarters)
   cards.push(Card { letter: :d, pin: middle, stride: :fifth, turn: 20 })
   deck_of(cards)
 }
@@ -37,7 +38,7 @@ pub fn surprise(seed: Int) -> Deck {
 fn whirl(edit rng: Rng) -> List<Card> {
   petals = rng.between(2, 5)
   var cards =
-    rosette(petals, if petals < 4 { :three_quarters } else { :four_fifths }, any_turn(edit rng))
+    alike(ring(petals), if petals < 4 { :three_quarters } else { :four_fifths }, any_turn(edit rng))
   width = pick([Width.full, :full, :three_quarters, :half], edit rng)
   is_mirrored = rng.below(3) == 0
   cards = cards.map(card => Card { ..card, width, is_mirrored })
@@ -50,12 +51,8 @@ fn whirl(edit rng: Rng) -> List<Card> {
 fn doily(edit rng: Rng) -> List<Card> {
   petals = rng.between(4, 7)
   banned_steps = steps_to_ban(petals, edit rng)
-  var cards = rosette(petals, :half, pick([0, 0, 180, any_turn(edit rng)], edit rng))
-  for i in 0..petals {
-    for step in banned_steps { cards[i].set_allowed(Letter.all[(i + step) % petals], false) }
-  }
-
-  cards
+  cards = alike(ring(petals), :half, pick([0, 0, 180, any_turn(edit rng)], edit rng))
+  with_ring_bans(cards, banned_steps)
 }
 
 // Any three steps lead all round a ring of up to seven, except for the even steps of a ring of six.
@@ -155,12 +152,8 @@ fn span(spots: [Spot]) -> F64 {
   max(right - left, bottom - top)
 }
 
-fn rosette(petals: Int, stride: Stride, turn: Turn) -> List<Card> {
-  pins = ring(petals, 400.0)
-  List.filled_by(petals, i => Card { letter: Letter.all[i], pin: pins[i], stride, turn })
-}
-
-fn ring(count: Int, radius: F64) -> List<Pin> {
+fn ring(count: Int) -> List<Pin> {
+  radius = 400.0
   List.filled_by(count, i => {
     angle = tau * F64(i) / F64(count)
     on_sheet(Spot { x: 500.0 + radius * angle.sin(), y: 500.0 - radius * angle.cos() })
@@ -170,7 +163,3 @@ fn ring(count: Int, radius: F64) -> List<Pin> {
 fn any_turn(edit rng: Rng) -> Turn { 15 * rng.between(-12, 12) }
 
 fn pick<T: Copy>(choices: [T], edit rng: Rng) -> T { choices[rng.below(choices.size)] }
-
-fn deck_of(take cards: List<Card>) -> Deck {
-  Deck.of(cards) else panic("a sketch has one to seven cards, in order")
-}

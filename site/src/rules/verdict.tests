@@ -1,10 +1,11 @@
+import ./building { deck_of }
 import ./deck { Card, Letter }
 import ./fixtures { run_of, target_of }
 import ./spot { Pin }
 
 // Two cards that go half way draw the line between their pins.
 fn line(from: Pin, to: Pin) -> Deck {
-  Deck.of([Card { letter: :a, pin: from }, Card { letter: :b, pin: to }]) else panic("it's a deck")
+  deck_of([Card { letter: :a, pin: from }, Card { letter: :b, pin: to }])
 }
 
 fn across(left: Int, right: Int) -> Deck { line(Pin { x: left, y: 100 }, Pin { x: right, y: 100 }) }
