@@ -1,6 +1,7 @@
 // A sketch that's sent to a friend as a puzzle.
 import ./deck { Card, Deck }
 import ./deck_code
+import ./hop { turn_step }
 import ./puzzle { Puzzle }
 import ./run { Run }
 import ./verdict { Target, hops_in_a_run, pass_mark }
@@ -108,7 +109,7 @@ pub fn from_link(code: Str, size: Int? = none) -> Deck? {
 
   deck = try deck_code.parse(code)
   if size is some(sent) and sent != deck.cards.size { return none }
-  if deck.cards.any(card => card.turn % 5 != 0) { return none }
+  if deck.cards.any(card => card.turn % turn_step != 0) { return none }
   if wins_three_trials(deck, try Target.of(deck)) { deck } else { none }
 }
 

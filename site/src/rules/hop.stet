@@ -29,6 +29,10 @@ pub fn Stride.scale(self) -> F64 { 1.0 - @way }
 // Degrees round the pin, clockwise.
 pub type Turn = Int where -180 <= it <= 180
 
+// The degrees between the Turn slider's notches. A player can set no other turn, so a surprise or a
+// link mustn't ask for one.
+pub const turn_step = 5
+
 pub type Share = F64 where 0.0 <= it <= 1.0
 
 // How much is kept of the flea's distance to the left or right of the pin.

@@ -3,7 +3,7 @@ import math { tau }
 import random { Rng }
 import ./building { alike, deck_of, with_ring_bans }
 import ./deck { Card, Deck, Letter }
-import ./hop { Stride, Turn, Width }
+import ./hop { Stride, Turn, Width, turn_step }
 import ./pegs { on_sheet }
 import ./spot { Pin, Spot, extent }
 import ./verdict { dust_of }
@@ -43,7 +43,13 @@ fn whirl(edit rng: Rng) -> List<Card> {
   is_mirrored = rng.below(3) == 0
   cards = cards.map(card => Card { ..card, width, is_mirrored })
   stride = pick([Stride.sixth, :fifth, :quarter], edit rng)
-  cards.push(Card { letter: Letter.all[petals], pin: middle, stride, turn: 5 * rng.between(3, 10) })
+  cards.push(Card {
+    letter: Letter.all[petals],
+    pin: middle,
+    stride,
+    turn: turn_step * rng.between(3, 10),
+  })
+
   cards
 }
 
@@ -65,7 +71,7 @@ fn steps_to_ban(petals: Int, edit rng: Rng) -> List<Int> {
 
 // A relative of the fern, which curls further.
 fn frond(edit rng: Rng) -> List<Card> {
-  curl = 5 * rng.between(-4, 4)
+  curl = turn_step * rng.between(-4, 4)
   leaflet = pick([Stride.two_thirds, :golden], edit rng)
   [
     Card {
@@ -78,9 +84,14 @@ fn frond(edit rng: Rng) -> List<Card> {
       letter: :b,
       pin: Pin { x: 500, y: 900 },
       stride: leaflet,
-      turn: -5 * rng.between(8, 20),
+      turn: -turn_step * rng.between(8, 20),
     },
-    Card { letter: :c, pin: Pin { x: 500, y: 820 }, stride: leaflet, turn: 5 * rng.between(8, 20) },
+    Card {
+      letter: :c,
+      pin: Pin { x: 500, y: 820 },
+      stride: leaflet,
+      turn: turn_step * rng.between(8, 20),
+    },
   ]
 }
 
@@ -89,7 +100,7 @@ fn frond(edit rng: Rng) -> List<Card> {
 fn stalked_fern(edit rng: Rng) -> List<Card> {
   foot = Pin { x: 500, y: 800 }
   stride = pick([Stride.sixth, :fifth], edit rng)
-  crown = Card { letter: :a, pin: foot, stride, turn: 5 * rng.between(-1, 1) }
+  crown = Card { letter: :a, pin: foot, stride, turn: turn_step * rng.between(-1, 1) }
   leaf = Card {
     letter: :b,
     pin: foot,
@@ -97,11 +108,11 @@ fn stalked_fern(edit rng: Rng) -> List<Card> {
     width: pick([Width.half, :three_quarters], edit rng),
   }
 
-  left = Card { ..leaf, turn: -5 * rng.between(8, 14), is_mirrored: rng.below(2) == 0 }
+  left = Card { ..leaf, turn: -turn_step * rng.between(8, 14), is_mirrored: rng.below(2) == 0 }
   right = Card {
     ..leaf,
     letter: :c,
-    turn: 5 * rng.between(8, 14),
+    turn: turn_step * rng.between(8, 14),
     is_mirrored: not left.is_mirrored,
   }
 
@@ -160,6 +171,6 @@ fn ring(count: Int) -> List<Pin> {
   })
 }
 
-fn any_turn(edit rng: Rng) -> Turn { 15 * rng.between(-12, 12) }
+fn any_turn(edit rng: Rng) -> Turn { 3 * turn_step * rng.between(-12, 12) }
 
 fn pick<T: Copy>(choices: [T], edit rng: Rng) -> T { choices[rng.below(choices.size)] }

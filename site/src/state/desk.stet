@@ -31,11 +31,11 @@ pub var shows_tracing = true
 
 // The card that's open for editing.
 pub live selected = @deck.card(@chosen) else @deck.cards[0]
-pub live dead_ends = @deck.dead_end_letters()
+pub live dead_end_letters = @deck.dead_end_letters()
 
 // Every card that has no successor is flagged, and no other.
 tested claim every card in @deck.cards {
-  @dead_ends.has(card.letter) == (every next in @deck.cards { card.bans.has(next.letter) })
+  @dead_end_letters.has(card.letter) == (every next in @deck.cards { card.bans.has(next.letter) })
 }
 
 pub fn open(leaf: Leaf) {

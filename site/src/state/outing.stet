@@ -49,7 +49,7 @@ pub fn step() {
 // A hop that has begun lands first, so it's that card's bans that a pick has to keep to. A fast
 // flea's bans change with every frame, and are left until the press.
 pub fn can_pick(letter: Letter) -> Bool {
-  if @is_finished or not desk.dead_ends.is_empty() or desk.deck.card(letter) is none {
+  if @is_finished or not desk.dead_end_letters.is_empty() or desk.deck.card(letter) is none {
     return false
   }
 

@@ -5,7 +5,7 @@ import ../state/desk
 import ../state/outing
 
 pub view Controls() {
-  live is_stuck = not desk.dead_ends.is_empty()
+  live is_stuck = not desk.dead_end_letters.is_empty()
 
   <div class="controls">
     <button class="go" disabled={@is_stuck} on.click={outing.play_or_pause()}>
@@ -34,7 +34,7 @@ pub view Controls() {
   <Picks/>
   if @is_stuck {
     <p class="stuck" role="alert">
-      "No card may follow {listed(desk.dead_ends, "or")}, so the flea would be stuck. Lift a ban."
+      "No card may follow {listed(desk.dead_end_letters, "or")}, so the flea would be stuck. Lift a ban."
     </p>
   } else {
     <Tally/>

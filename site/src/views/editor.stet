@@ -1,7 +1,7 @@
 // The controls for one card.
 import icons { Icon }
 import ../rules/deck { Card }
-import ../rules/hop { Stride, Turn, Width }
+import ../rules/hop { Stride, Turn, Width, turn_step }
 import ../rules/wording { turn_in_words }
 import ../state/desk
 import ./slider { Slider }
@@ -41,7 +41,7 @@ pub view Editor(card: Card) {
         aria-valuetext={turn_in_words(card.turn)}
         min="-180"
         max="180"
-        step="5"
+        step={turn_step}
         notch={Int(card.turn)}
         on.slide={set_turn(value)}
       />

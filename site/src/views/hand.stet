@@ -54,7 +54,7 @@ view Revisions() {
 }
 
 view Face(card: Card) {
-  live is_dead_end = desk.dead_ends.has(card.letter)
+  live is_dead_end = desk.dead_end_letters.has(card.letter)
   live count = outing.run?.count_of(card.letter)
 
   // While the flea is slow, the cards show what it has drawn and what it couldn't have.
