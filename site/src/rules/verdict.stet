@@ -1,6 +1,6 @@
 // Comparing the flea's dust with the picture that was asked for.
 import ./deck { Deck }
-import ./run { Run }
+import ./run { Footprint, Run }
 import ./spot { Spot }
 import ./stencil { Stencil, is_close_to_any }
 
@@ -34,7 +34,19 @@ pub fn Target.of(deck: Deck) -> Target? {
 
 pub fn Target.covers(self, spot: Spot) -> Bool { @stencil.covers(spot) }
 
-pub const dust_seed = 0
+const reference_seed = 0
+
+// A run that's the same each time. Both a target and the tracing's rehearsal (collage.stet) have to
+// come from it: then the right cards retrace the target's own footprints, and so a short rehearsal
+// comes near every spot that's traced.
+pub fn reference_run(deck: Deck, hops: Size) -> Run? {
+  claim (result is none) == not deck.dead_ends().is_empty()
+  claim if result is some(run) { run.cards == deck.cards and run.hops() == hops }
+
+  var run = try Run.of(deck, reference_seed)
+  run.hop_until(hops)
+  run
+}
 
 // What a deck draws in this many hops, less the warm-up. It's the same each time.
 pub fn dust_of(deck: Deck, hops: Size) -> List<Spot>? {
@@ -47,16 +59,19 @@ pub fn dust_of(deck: Deck, hops: Size) -> List<Spot>? {
 
   claim if result is some(spots) { spots.size == max(hops - 40, 0) }
 
-  var run = try Run.of(deck, dust_seed)
-  run.hop_until(hops)
-  settled_spots(run)
+  settled_spots(try reference_run(deck, hops))
+}
+
+// The footprints that come after the warm-up.
+pub fn settled_footprints(run: Run) -> [Footprint] {
+  run.footprints[min(warm_up_hops, run.hops())..]
 }
 
 fn settled_spots(run: Run) -> List<Spot> {
   claim result.size == max(run.footprints.size - 40, 0)
   claim every i, spot in result { identical(spot, run.footprints[i + 40].spot) }
 
-  run.footprints[min(warm_up_hops, run.hops())..].map(print => print.spot)
+  settled_footprints(run).map(print => print.spot)
 }
 
 // `strays` has the indexes of the footprints that are off the target, and `missed` has the spots of
