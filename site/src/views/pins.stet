@@ -2,7 +2,7 @@
 import ../rules/deck { Card }
 import ../rules/pegs
 import ../state/desk
-import ../state/grip { Pixel }
+import ../state/grip
 import ./arrows
 
 pub view Pins() {
@@ -15,7 +15,7 @@ pub view Pins() {
 view Pushpin(card: Card) {
   fn press(event: PointerEvent) {
     if event.button != 0 { return }
-    grip.take_hold(card.letter, event.id, Pixel { x: event.client_x, y: event.client_y })
+    grip.take_hold(card.letter, event)
   }
 
   fn nudge(event: KeyEvent) {
@@ -29,6 +29,10 @@ view Pushpin(card: Card) {
     if grip.held_letter is none { desk.finish_adjusting() }
   }
 
+  // In Stet, an element that has both on.pointerdown and on.pointermove keeps the pointer until it
+  // lifts. So the empty handler lets a drag go past the sheet's edge. The moves bubble up to the
+  // sheet, which acts on them.
+  //
   // Chromium ignores touch-action inside an <svg>. Preventing the touch keeps a drag from turning
   // into a scroll, and the rest of the sheet still scrolls the page.
   <g

@@ -1,11 +1,11 @@
 // The sheet of paper. From the bottom up, it has the target, the dust, and all that moves.
+import ../rules/press { Press, may_scroll }
 import ../rules/spot { Spot, sheet_size }
 import ../state/desk
-import ../state/grip { Pixel }
+import ../state/grip
 import ../state/inquest
 import ../state/outing
 import ./dust { Dust }
-import ./finger
 import ./flea { Flea }
 import ./lens { Lens }
 import ./paint { Engraving }
@@ -19,27 +19,33 @@ fn spot_of(event: PointerEvent) -> Spot {
   Spot { x: event.x * scale, y: event.y * scale }
 }
 
-// A finger that has landed clear of the pins. It chooses a footprint only if it turns out to tap.
-var landing: PointerEvent? = none
+// A finger that has landed clear of the pins. It chooses a footprint only if it turns out to tap,
+// while a mouse chooses one at once.
+var finger: Press? = none
 
-fn press(event: PointerEvent) {
-  grip.anchor(event.id, spot_of(event))
-  @landing = none
+fn land(event: PointerEvent) {
+  grip.anchor(event, spot_of(event))
+  @finger = none
   if grip.held_letter is not none { return }
-  if finger.may_scroll(event) { @landing = event } else { inquest.choose_at(spot_of(event)) }
-}
-
-fn lift(event: PointerEvent) {
-  if @landing.take() is some(down) and finger.is_tap(down, event) {
-    inquest.choose_at(spot_of(down))
-  }
-
-  grip.let_go(event.id)
+  if may_scroll(event) { @finger = Press(:sheet, event) } else { inquest.choose_at(spot_of(event)) }
 }
 
 fn follow(event: PointerEvent) {
-  grip.move(event.id, spot_of(event), Pixel { x: event.client_x, y: event.client_y })
+  grip.move(event, spot_of(event))
   if not event.touch { inquest.point_at(spot_of(event)) }
+}
+
+fn lift(event: PointerEvent) {
+  if @finger.take() is some(finger) and finger.is_tap(event) {
+    inquest.choose_at(spot_of(finger.start))
+  }
+
+  grip.let_go(event)
+}
+
+fn cancel(event: PointerEvent) {
+  @finger = @finger?.after_cancel(event)
+  grip.let_go(event)
 }
 
 pub view Sheet() {
@@ -68,10 +74,10 @@ pub view Sheet() {
       role="group"
       aria-label="The sheet"
       on.pointermove={follow(event)}
-      on.pointerdown={press(event)}
+      on.pointerdown={land(event)}
       on.pointerleave={inquest.point_away()}
       on.pointerup={lift(event)}
-      on.pointercancel={grip.let_go(event.id)}
+      on.pointercancel={cancel(event)}
     >
       <RouteLines/>
       <Pins/>

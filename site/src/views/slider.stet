@@ -1,32 +1,46 @@
 // A slider that changes a card, in one step to undo for each gesture.
+import ../rules/press { Press, may_scroll }
 import ../state/desk
-import ./finger
-
-// The browser moves the thumb as soon as a finger lands. That `offered` notch is kept from the card
-// until the finger has tapped or gone sideways, and is dropped if it scrolls.
-type Touch = settled | undecided(down: PointerEvent, offered: Int) | scrolling
 
 pub view Slider(notch: Int, on.slide: Int, ...input) {
-  var touch = Touch.settled
-  live thumb = if @touch is :undecided(_, offered) { offered } else { notch }
+  // The browser moves the thumb as soon as a finger lands. That `offered` notch is kept from the
+  // card until the finger has tapped or dragged, and is dropped if it scrolls. A mouse and the keys
+  // have no such wait.
+  var finger: Press? = none
+  var offered = 0
 
-  fn offer(offered: Int) {
-    match @touch {
-      :settled => on.slide(offered)
-      :undecided(down, _) => @touch = :undecided(down, offered)
-      :scrolling => {}
+  live thumb = if @finger?.intent == some(:undecided) { @offered } else { notch }
+
+  fn land(event: PointerEvent) {
+    @finger = if may_scroll(event) { Press(:slider, event) } else { none }
+    @offered = notch
+  }
+
+  fn offer(wanted: Int) {
+    match @finger?.intent {
+      none | some(:drag) => on.slide(wanted)
+      some(:undecided) => @offered = wanted
+      some(:scroll) => {}
     }
   }
 
-  fn settle_if(is_meant: fn(PointerEvent) -> Bool) {
-    :undecided(down, offered) = @touch else return
-    if not is_meant(down) { return }
-    on.slide(offered)
-    @touch = :settled
+  fn follow(event: PointerEvent) {
+    if @finger?.intent != some(:undecided) { return }
+    @finger = @finger?.after_move(event)
+    if @finger?.intent == some(:drag) { on.slide(@offered) }
   }
 
-  fn lift() {
-    @touch = :settled
+  fn take_tap(event: PointerEvent) {
+    if @finger is some(finger) and finger.is_tap(event) {
+      on.slide(@offered)
+      @finger = none
+    }
+  }
+
+  // A finger that scrolls gets no pointerup, and Chromium can still move the thumb for it after its
+  // pointercancel. Only the end of the touch says that it has gone.
+  fn end_touch() {
+    @finger = none
     desk.finish_adjusting()
   }
 
@@ -36,13 +50,11 @@ pub view Slider(notch: Int, on.slide: Int, ...input) {
     value={@thumb}
     on.input={offer(value)}
     on.change={desk.finish_adjusting()}
-    on.pointerdown={
-      @touch = if finger.may_scroll(event) { :undecided(event, notch) } else { :settled }
-    }
-    on.pointermove={settle_if(down => finger.is_sideways(down, event))}
-    on.pointerup={settle_if(down => finger.is_tap(down, event))}
-    on.pointercancel={if @touch is :undecided(_, _) { @touch = :scrolling }}
-    on.touchend={lift()}
-    on.touchcancel={lift()}
+    on.pointerdown={land(event)}
+    on.pointermove={follow(event)}
+    on.pointerup={take_tap(event)}
+    on.pointercancel={@finger = @finger?.after_cancel(event)}
+    on.touchend={end_touch()}
+    on.touchcancel={end_touch()}
   />
 }
