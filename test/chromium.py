@@ -99,6 +99,26 @@ class Window:
               {control(name)}.dispatchEvent(new Event(kind, {{ bubbles: true }}))"""
         )
 
+    def box(self, selector):
+        """Where an element is in the window, as a DOMRect's fields."""
+        return self.run(f"document.querySelector({json.dumps(selector)}).getBoundingClientRect().toJSON()")
+
+    def look(self, function, *arguments):
+        """Takes a picture of the window, and returns what a JavaScript function makes of it.
+
+        The function gets a canvas's 2D context that holds the picture, and then the arguments.
+        """
+        png = self.call("Page.captureScreenshot", optimizeForSpeed=True)["data"]
+        return self.run(
+            f"""(async () => {{
+              const bytes = Uint8Array.from(atob('{png}'), it => it.charCodeAt(0))
+              const picture = await createImageBitmap(new Blob([bytes]))
+              const pen = new OffscreenCanvas(picture.width, picture.height).getContext('2d')
+              pen.drawImage(picture, 0, 0)
+              return ({function})(pen, ...{json.dumps(arguments)})
+            }})()"""
+        )
+
 
 def control(name):
     """JavaScript for the first button or field whose name begins with this."""

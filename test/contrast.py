@@ -15,12 +15,7 @@ EXEMPT = ".sr-only, :disabled, svg, .front b"
 
 # Gives each run of words with its contrast. Its ground is the commonest color in its box, and its
 # ink is the color there that's least like that.
-MEASURE = """async (png, exempt) => {
-  const bytes = Uint8Array.from(atob(png), it => it.charCodeAt(0))
-  const picture = await createImageBitmap(new Blob([bytes]))
-  const pen = new OffscreenCanvas(picture.width, picture.height).getContext('2d')
-  pen.drawImage(picture, 0, 0)
-
+MEASURE = """(pen, exempt) => {
   const linear = it => it <= 0.04045 ? it / 12.92 : ((it + 0.055) / 1.055) ** 2.4
   const luminance = color => [0.2126, 0.7152, 0.0722]
     .reduce((sum, share, i) => sum + share * linear((color >> 8 * i & 255) / 255), 0)
@@ -60,8 +55,7 @@ def read(window, message):
             "Emulation.setEmulatedMedia", features=[{"name": "prefers-color-scheme", "value": mode}]
         )
         window.run("document.getAnimations().forEach(it => it.finish())")
-        png = window.call("Page.captureScreenshot", optimizeForSpeed=True)["data"]
-        found = window.run(f"({MEASURE})('{png}', '{EXEMPT}')")
+        found = window.look(MEASURE, EXEMPT)
         if not any(words.startswith(message) for words, _ in found):
             faults.append(f'In {mode} mode, "{message}" is out of sight.')
         for words, contrast in found:

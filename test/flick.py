@@ -25,7 +25,7 @@ def tap(window, point):
 
 
 def point_on(window, part):
-    box = window.run(f"document.querySelector('{part}').getBoundingClientRect().toJSON()")
+    box = window.box(part)
     return box["x"] + box["width"] / 5, box["y"] + box["height"] / 2
 
 

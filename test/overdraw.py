@@ -5,12 +5,9 @@ A page test can't see what's painted outside a canvas. Any trail that leaves the
 the strip of desk around it, which is dark, while a trail is edged in the paper's color. A pin at the
 edge stays whole, so that should show on the strip.
 """
-import re
-import struct
-import subprocess
 import sys
-import zlib
-from pathlib import Path
+
+from chromium import Window, browsing
 
 STRAYS = 20
 STRIP = 8
@@ -18,78 +15,64 @@ STRIP = 8
 # No channel of the desk's color is brighter than this (site/style.css).
 DESK = 0x48
 
-# Nearly all of these cards' footprints are off the sheet.
-WILD_TRIANGLE = """tab.type("Part of the way", "0"); tab.type("Turn", "120");
-tab.click("Same hop for all"); tab.click("Skip to the end")""".replace("\n", " ")
+# This makes the run the same each time. Left to chance, the flea could end up overhanging the edge.
+FIX_THE_SEED = """let seed = 1
+crypto.getRandomValues = numbers => {
+  for (const at of numbers.keys()) numbers[at] = seed = seed * 48271 % 2147483647
+  return numbers
+}"""
+
+# Gives the brightest channel of any pixel in the strip around a box.
+BRIGHTEST = """(pen, box, strip) => {
+  const left = Math.floor(box.left), top = Math.floor(box.top)
+  const width = Math.ceil(box.right) - left, height = Math.ceil(box.bottom) - top
+  pen.clearRect(left, top, width, height)
+  const { data } = pen.getImageData(left - strip, top - strip, width + 2 * strip, height + 2 * strip)
+  const isAlpha = at => at % 4 == 3
+  return data.reduce((most, channel, at) => isAlpha(at) ? most : Math.max(most, channel), 0)
+}"""
 
 
-def rows_of(path, columns, count):
-    """The top left corner of a PNG with 8 bits to a channel, and the bytes in each pixel."""
-    data, at, packed = path.read_bytes(), 8, b""
-    while at < len(data):
-        size, kind = struct.unpack(">I4s", data[at : at + 8])
-        if kind == b"IDAT":
-            packed += data[at + 8 : at + 8 + size]
-        at += size + 12
-
-    width, _, _, color = struct.unpack(">IIBB", data[16:26])
-    step = {2: 3, 6: 4}[color]
-    raw, rows, above = zlib.decompress(packed), [], bytearray(step * (columns + 1))
-    for y in range(count):
-        start = y * (step * width + 1)
-        method, row = raw[start], bytearray(step) + raw[start + 1 : start + 1 + step * columns]
-        for i in range(step, len(row)):
-            left, up, corner = row[i - step], above[i], above[i - step]
-            if method < 4:
-                guess = (0, left, up, (left + up) // 2)[method]
-            elif up == corner:
-                guess = left
-            else:
-                guess = min((left, up, corner), key=lambda it: abs(left + up - corner - it))
-            row[i] = (row[i] + guess) % 256
-        rows.append(row[step:])
-        above = row
-    return rows, step
+def is_drawn_on_desk(window):
+    return window.look(BRIGHTEST, window.box(".sheet"), STRIP) > DESK
 
 
-def is_drawn_on_desk(path, box):
-    x, y, size = box
-    left, top, right, bottom = int(x), int(y), int(x + size + 0.999), int(y + size + 0.999)
-    rows, step = rows_of(path, right + STRIP, bottom + STRIP)
-    strip = [
-        row[step * (left - STRIP) : step * left] + row[step * right :]
-        if top <= down < bottom
-        else row[step * (left - STRIP) :]
-        for down, row in enumerate(rows)
-        if down >= top - STRIP
-    ]
-    return any(max(row[channel::step]) > DESK for row in strip for channel in range(3))
+def push_pin_a_to_the_edge(window):
+    window.run("document.querySelector('.pin').focus()")
+    for kind in ["keyDown", "keyUp"] * 10:
+        window.call("Input.dispatchKeyEvent", type=kind, key="ArrowLeft")
 
 
-def check(width, height):
-    name = f"overdraw-{width}"
-    steps = (
-        f'tab = open_tab("/"); tab.resize({width}, {height}); {WILD_TRIANGLE}; wait(1s); '
-        f'for i in 0..{STRAYS} {{ tab.click("Next stray"); tab.screenshot("{name}-{{i}}") }}; '
-        'for _ in 0..2 { tab.press_in("Pin A", "shift+left") }; '
-        f'tab.screenshot("{name}-pin"); '
-        'tab.bounding_box(css(".sheet"))\n'
-    )
-    said = subprocess.run(
-        ["stet", "eval", "site/src/app.stet"], input=steps, text=True, capture_output=True
-    )
-    box = re.search(r"x: ([\d.]+), y: ([\d.]+), width: ([\d.]+)", said.stdout)
-    if not box:
-        sys.exit(said.stdout + said.stderr)
+def faults_at(browser, width, height):
+    window = Window(browser, browser.new_profile(), size=(width, height))
+    window.visit()
+    window.run(FIX_THE_SEED)
 
-    box = [float(number) for number in box.groups()]
-    pictures = [Path(f"tmp/screenshots/{name}-{i}.png") for i in range(STRAYS)]
-    if count := sum(is_drawn_on_desk(picture, box) for picture in pictures):
-        sys.exit(f"At {width} pixels wide, {count} of {STRAYS} trails show beyond the sheet.")
-    if not is_drawn_on_desk(Path(f"tmp/screenshots/{name}-pin.png"), box):
-        sys.exit(f"At {width} pixels wide, a pin at the sheet's edge is cut off.")
+    # Nearly all of these cards' footprints are off the sheet.
+    window.slide("Part of the way", 0)
+    window.slide("Turn", 120)
+    window.click("Same hop for all")
+    window.click("Skip to the end")
+    window.run("document.getAnimations().forEach(it => it.finish())")
+
+    off_the_sheet, shown = 0, 0
+    for _ in range(STRAYS):
+        window.click("Next stray")
+        off_the_sheet += window.run("document.querySelector('.route .arrow') != null")
+        shown += is_drawn_on_desk(window)
+    if off_the_sheet < STRAYS / 2:
+        yield f"At {width} pixels wide, too few trails leave the sheet to tell."
+    if shown:
+        yield f"At {width} pixels wide, {shown} of {STRAYS} trails show beyond the sheet."
+
+    push_pin_a_to_the_edge(window)
+    if not is_drawn_on_desk(window):
+        yield f"At {width} pixels wide, a pin at the sheet's edge is cut off."
 
 
-# These windows are tall enough that nothing scrolls.
-check(1280, 680)
-check(390, 2000)
+# These windows are tall enough to show the whole strip.
+with browsing() as browser:
+    faults = [*faults_at(browser, 1280, 680), *faults_at(browser, 390, 2000)]
+
+if faults:
+    sys.exit("\n".join(faults))

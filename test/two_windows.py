@@ -18,7 +18,7 @@ def pin(letter):
 
 def mouse(window, kind, x, y):
     """Sends an event at this place on the sheet."""
-    box = window.run("document.querySelector('.sheet').getBoundingClientRect().toJSON()")
+    box = window.box(".sheet")
     x, y = box["x"] + x * box["width"] / 1000, box["y"] + y * box["width"] / 1000
     window.call("Input.dispatchMouseEvent", type=kind, x=x, y=y, button="left", clickCount=1)
 
