@@ -16,11 +16,15 @@ STRIP = 8
 DESK = 0x48
 
 # This makes the run the same each time. Left to chance, the flea could end up overhanging the edge.
-FIX_THE_SEED = """let seed = 1
+FIX_THE_SEED = """let seed = 3
 crypto.getRandomValues = numbers => {
   for (const at of numbers.keys()) numbers[at] = seed = seed * 48271 % 2147483647
   return numbers
 }"""
+
+# Whether the trail has stops both on the sheet and off it.
+CROSSES_THE_EDGE = """new Set(Array.from(document.querySelectorAll('.stop, .end'), stop =>
+  [stop.cx, stop.cy].every(it => 0 <= it.baseVal.value && it.baseVal.value <= 1000))).size == 2"""
 
 # Gives the brightest channel of any pixel in the strip around a box.
 BRIGHTEST = """(pen, box, strip) => {
@@ -55,13 +59,13 @@ def faults_at(browser, width, height):
     window.click("Skip to the end")
     window.run("document.getAnimations().forEach(it => it.finish())")
 
-    off_the_sheet, shown = 0, 0
+    crossing, shown = 0, 0
     for _ in range(STRAYS):
         window.click("Next stray")
-        off_the_sheet += window.run("document.querySelector('.route .arrow') != null")
+        crossing += window.run(CROSSES_THE_EDGE)
         shown += is_drawn_on_desk(window)
-    if off_the_sheet < STRAYS / 2:
-        yield f"At {width} pixels wide, too few trails leave the sheet to tell."
+    if crossing < STRAYS / 2:
+        yield f"At {width} pixels wide, only {crossing} of {STRAYS} trails cross the edge."
     if shown:
         yield f"At {width} pixels wide, {shown} of {STRAYS} trails show beyond the sheet."
 
